@@ -47,3 +47,98 @@ inline fn add_limb_product(edit row: [u64], a: [u64], at: Int, factor: u64, carr
   row[at] = wide.low
   wide.high
 }
+
+// A Bool carry in this form, with `|` and not `or`, compiles to a chain of add-with-carry
+// instructions. That's twice as fast as a sum in 128 bits.
+inline fn add_with_carry(a: u64, b: u64, carry: Bool) -> (u64, Bool) {
+  partial = a +% b
+  sum = partial +% u64(carry)
+  (sum, (partial < a) | (sum < partial))
+}
+
+inline fn subtract_with_borrow(a: u64, b: u64, borrow: Bool) -> (u64, Bool) {
+  partial = a -% b
+  (partial -% u64(borrow), (a < b) | (partial < u64(borrow)))
+}
+
+// Adds one limb to `sum`, and returns what's carried out.
+pub inline fn add_limb(edit sum: [u64], limb: u64) -> u64 {
+  var carry = limb
+  for i in 0..sum.size {
+    if carry == 0 { break }
+    (total, overflows) = add_with_carry(sum[i], carry, false)
+    sum[i] = total
+    carry = u64(overflows)
+  }
+
+  carry
+}
+
+// Adds `addend` to `sum`, and returns what's carried out.
+pub inline fn add(edit sum: [u64], addend: [u64]) -> u64 {
+  require sum.size >= addend.size
+
+  carry = add_same_size(edit sum[..addend.size], addend)
+  add_limb(edit sum[addend.size..], u64(carry))
+}
+
+inline fn add_same_size(edit sum: [u64], addend: [u64]) -> Bool {
+  require sum.size == addend.size
+
+  var carry = false
+  for i in 0..sum.size { (sum[i], carry) = add_with_carry(sum[i], addend[i], carry) }
+  carry
+}
+
+// Sets `b` to a - b, and returns whether that borrowed.
+pub inline fn subtract_from(a: [u64], edit b: [u64]) -> Bool {
+  require a.size == b.size
+
+  var borrow = false
+  for i in 0..a.size { (b[i], borrow) = subtract_with_borrow(a[i], b[i], borrow) }
+  borrow
+}
+
+// Sets `difference` to a - b, and returns whether that borrowed.
+inline fn subtract(edit difference: [u64], a: [u64], b: [u64]) -> Bool {
+  require difference.size == a.size, a.size >= b.size
+
+  var borrow = false
+  for i in 0..b.size {
+    (difference[i], borrow) = subtract_with_borrow(a[i], b[i], borrow)
+  }
+
+  for i in b.size..a.size {
+    (difference[i], borrow) = subtract_with_borrow(a[i], 0, borrow)
+  }
+
+  borrow
+}
+
+inline fn is_less(a: [u64], b: [u64]) -> Bool {
+  require a.size >= b.size
+
+  for i in reverse b.size..a.size {
+    if a[i] != 0 { return false }
+  }
+
+  for i in reverse 0..b.size {
+    if a[i] != b[i] { return a[i] < b[i] }
+  }
+
+  false
+}
+
+// Sets `distance` to |a - b|, and returns whether a - b is negative.
+pub inline fn set_distance(edit distance: [u64], a: [u64], b: [u64]) -> Bool {
+  require distance.size == a.size, a.size >= b.size
+
+  if not is_less(a, b) {
+    _ = subtract(edit distance, a, b)
+    return false
+  }
+
+  _ = subtract(edit distance[..b.size], b, a[..b.size])
+  for i in b.size..a.size { distance[i] = 0 }
+  true
+}
