@@ -1,0 +1,33 @@
+// The ways to multiply that are checked against each other and timed.
+import ./karatsuba
+import ./schoolbook
+
+pub type Method = schoolbook | karatsuba | hybrid(threshold: Int)
+
+// Schoolbook, Karatsuba, and then the hybrid at each threshold.
+pub fn all_methods(thresholds: [Int]) -> List<Method> {
+  var methods: List<Method> = [:schoolbook, :karatsuba]
+  for threshold in thresholds { methods.push(:hybrid(threshold)) }
+  methods
+}
+
+pub fn Method.label(self) -> Text {
+  match self {
+    :schoolbook => "schoolbook"
+    :karatsuba => "Karatsuba"
+    :hybrid(threshold) => "threshold {threshold}"
+  }
+}
+
+// Overwrites `product` with a * b.
+pub fn Method.multiply(self, edit product: [u64], a: [u64], b: [u64], edit scratch: [u64]) {
+  require product.size == a.size + b.size, scratch.size >= karatsuba.scratch_size(a.size, b.size)
+  claim never allocates
+  claim never frees
+
+  match self {
+    :schoolbook => schoolbook.multiply(edit product, a, b)
+    :karatsuba => karatsuba.multiply(edit product, a, b, karatsuba.lowest_threshold, edit scratch)
+    :hybrid(threshold) => karatsuba.multiply(edit product, a, b, threshold, edit scratch)
+  }
+}
