@@ -1,0 +1,30 @@
+import big
+import ./samples { Limb, limbs_of }
+
+fn rewritten(word: Str) -> Text? { hex(try parse(word)) }
+
+test rewritten {
+  "0"                                         => "0x0"
+  "0x0"                                       => "0x0"
+  "10"                                        => "0xa"
+  "0XaBc"                                     => "0xabc"
+  "0x000000000000000000001"                   => "0x1"
+  "0x10000000000000001"                       => "0x10000000000000001"
+  "9999999999999999999"                       => "0x8ac7230489e7ffff"
+  "18446744073709551615"                      => "0xffffffffffffffff"
+  "18446744073709551616"                      => "0x10000000000000000"
+  "00000000000000000000000000000000000000007" => "0x7"
+}
+
+test "anything but digits is refused" {
+  expect parse(each("", "0x", "ff", "0xfg", "-1", "+1", "1_000", "1.0", "0x0x1", "0x-1", "١"))
+    is none
+}
+
+test "digits agree with the library's big integers" (picks: List<Limb>) {
+  number = Natural(limbs_of(picks))
+  reference = big.Nat.from_limbs(number.limbs)
+  expect hex(number) == "0x{reference.to_radix(16)}"
+  expect parse(hex(number)) == number
+  expect parse(reference.decimal()) == number
+}
