@@ -1,0 +1,57 @@
+// The limb counts that the user asks for, as sizes or as thresholds.
+
+// Scratch space has four limbs for each of an operand's, and a list holds at most 2^48.
+pub type Count = Int where 1 <= it <= 1 << 46
+
+data Span { first: Count, last: Count, step: Count } where first <= last
+
+// Written as counts and ranges between commas, as in 4,8..12,16..64:8.
+pub type Counts { spans: List<Span> }
+
+pub Counts is Shown {
+  fn text(self) -> Text { @spans.map(span => span.text()).join(",") }
+}
+
+pub Counts is FromText {
+  misfit = "must be limb counts from 1 to 2^46, such as 8,16,24 or 8..64 or 8..64:4"
+
+  fn read(text: Str) -> Counts? {
+    var spans = List<Span>()
+    for part in text.split(',') { spans.push(try parse_span(part)) }
+    Counts { spans }
+  }
+}
+
+pub fn Counts.range(first: Count, last: Count, step: Count) -> Counts {
+  require first <= last
+
+  Counts { spans: [Span { first, last, step }] }
+}
+
+// Each count once, in ascending order.
+pub fn Counts.list(self) -> List<Count> {
+  var counts = @spans.flat_map(span => span.list())
+  counts.sort()
+  counts.dedup()
+  counts
+}
+
+fn Span.list(self) -> List<Count> {
+  List.filled_by((@last - @first) / @step + 1, i => Count(@first + i * @step))
+}
+
+fn Span.text(self) -> Text {
+  if @first == @last { return "{@first}" }
+  if @step == 1 { "{@first}..{@last}" } else { "{@first}..{@last}:{@step}" }
+}
+
+fn parse_span(text: Str) -> Span? {
+  (first_text, rest) = text.cut_text("..")
+  first = try parse_count(first_text)
+  (last_text, step_text) = (rest else return Span { first, last: first, step: 1 }).cut(':')
+  last = try parse_count(last_text)
+  step = try parse_count(step_text else "1")
+  if first <= last { Span { first, last, step } } else { none }
+}
+
+fn parse_count(text: Str) -> Count? { Count.of(try text.parse_digits(10)) }
