@@ -1,0 +1,32 @@
+// The timings that one run of the tool collects.
+import extra/timing
+import ./counts { Count }
+import ./method { Method }
+
+pub type Nanoseconds = F64 where it >= 0.0, "can't be negative"
+
+// `rounds_ns` is the time of one product in each round. The methods take turns within a round, so
+// rounds with the same number can be compared. Up to `overhead_ns` of each is the timing loop's.
+pub data Times { rounds_ns: List<Nanoseconds>, overhead_ns: Nanoseconds }
+  where rounds_ns.size >= 1, "needs a round"
+
+pub data Hybrid { threshold: Count, times: Times }
+
+// The timings for operands of one size.
+pub data Row { limbs: Count, schoolbook: Times, karatsuba: Times, hybrids: List<Hybrid> }
+  where every i in 1..hybrids.size { hybrids[i - 1].threshold < hybrids[i].threshold },
+    "needs ascending thresholds"
+
+pub data Run { seed: Int, rows: List<Row> }
+  where every i in 1..rows.size { rows[i - 1].limbs < rows[i].limbs }, "needs ascending sizes"
+
+pub fn Times.to_case(self, name: Str = "") -> timing.Case {
+  timing.Case { name, samples_ns: @rounds_ns.map(ns => F64(ns)), overhead_ns: @overhead_ns }
+}
+
+// Each method that's compared with schoolbook.
+pub fn Row.rivals(self) -> List<(Method, Times)> {
+  var rivals: List<(Method, Times)> = [(:karatsuba, @karatsuba)]
+  for hybrid in @hybrids { rivals.push((:hybrid(hybrid.threshold), hybrid.times)) }
+  rivals
+}
