@@ -24,6 +24,20 @@ pub fn Times.to_case(self, name: Str = "") -> timing.Case {
   timing.Case { name, samples_ns: @rounds_ns.map(ns => F64(ns)), overhead_ns: @overhead_ns }
 }
 
+pub fn Times.first_rounds(self, count: Int) -> Times {
+  require 1 <= count <= @rounds_ns.size
+
+  Times { rounds_ns: @rounds_ns[..count], overhead_ns: @overhead_ns }
+}
+
+// The rounds of both, one after the other.
+pub fn Times.pooled(self, other: Times) -> Times {
+  Times {
+    rounds_ns: @rounds_ns + other.rounds_ns,
+    overhead_ns: max(@overhead_ns, other.overhead_ns),
+  }
+}
+
 // Each method that's compared with schoolbook.
 pub fn Row.rivals(self) -> List<(Method, Times)> {
   var rivals: List<(Method, Times)> = [(:karatsuba, @karatsuba)]

@@ -1,0 +1,55 @@
+// Decides whether a method beat schoolbook at one size.
+import ./runs { Times }
+
+// With fewer rounds, even a method that won them all could have done so by chance.
+pub const min_rounds = 6
+
+// Two methods are even if neither can be more than this many times as fast as the other.
+const even_ratio = 1.1
+
+// The two methods' rounds, in pairs that were timed together.
+pub type Contest { schoolbook: Times, rival: Times }
+  where schoolbook.rounds_ns.size == rival.rounds_ns.size
+
+pub type Outcome = faster | slower | even | noisy
+
+// `speedup` is how many times as fast the rival was, unless the calls were too short to time.
+pub data Score { outcome: Outcome, speedup: F64? }
+
+// A slow method may have been stopped early. The other's later rounds then have no partner.
+pub fn Contest.new(schoolbook: Times, rival: Times) -> Contest {
+  rounds = min(schoolbook.rounds_ns.size, rival.rounds_ns.size)
+  Contest { schoolbook: schoolbook.first_rounds(rounds), rival: rival.first_rounds(rounds) }
+}
+
+// Adds the rounds of another run.
+pub fn Contest.pool(edit self, other: Contest) {
+  self = Contest {
+    schoolbook: @schoolbook.pooled(other.schoolbook),
+    rival: @rival.pooled(other.rival),
+  }
+}
+
+pub fn Contest.score(self) -> Score {
+  match @rival.to_case().compare(@schoolbook.to_case()) {
+    :faster(speedup) => Score { outcome: :faster, speedup }
+    :slower(speedup) => Score { outcome: :slower, speedup }
+    :inconclusive(speedup) => Score { outcome: if @is_even() { :even } else { :noisy }, speedup }
+    :too_short => Score { outcome: :noisy, speedup: none }
+  }
+}
+
+// Tells a tie from noise. Of n ratios in order, those within sqrt(n) places of the middle span a
+// confidence interval of about 95% for their median. It narrows as rounds are added.
+fn Contest.is_even(self) -> Bool {
+  rounds = @rival.rounds_ns.size
+  if rounds < min_rounds { return false }
+
+  var too_fast = 0, too_slow = 0
+  for round, rival_ns in @rival.rounds_ns {
+    if rival_ns * even_ratio <= @schoolbook.rounds_ns[round] { too_fast += 1 }
+    if rival_ns >= @schoolbook.rounds_ns[round] * even_ratio { too_slow += 1 }
+  }
+
+  F64(max(too_fast, too_slow)) <= F64(rounds) / 2.0 - F64(rounds).sqrt()
+}
