@@ -24,10 +24,8 @@ pub fn Contest.new(schoolbook: Times, rival: Times) -> Contest {
 
 // Adds the rounds of another run.
 pub fn Contest.pool(edit self, other: Contest) {
-  self = Contest {
-    schoolbook: @schoolbook.pooled(other.schoolbook),
-    rival: @rival.pooled(other.rival),
-  }
+  @schoolbook.pool(other.schoolbook)
+  @rival.pool(other.rival)
 }
 
 pub fn Contest.score(self) -> Score {

@@ -30,12 +30,10 @@ pub fn Times.first_rounds(self, count: Int) -> Times {
   Times { rounds_ns: @rounds_ns[..count], overhead_ns: @overhead_ns }
 }
 
-// The rounds of both, one after the other.
-pub fn Times.pooled(self, other: Times) -> Times {
-  Times {
-    rounds_ns: @rounds_ns + other.rounds_ns,
-    overhead_ns: max(@overhead_ns, other.overhead_ns),
-  }
+// Adds the rounds of another run.
+pub fn Times.pool(edit self, other: Times) {
+  @rounds_ns.extend(other.rounds_ns)
+  @overhead_ns = max(@overhead_ns, other.overhead_ns)
 }
 
 // Each method that's compared with schoolbook.

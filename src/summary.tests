@@ -1,0 +1,57 @@
+import ./made_up { repeating, row }
+import ./runs { Hybrid, Row }
+
+fn run_of(rows: [Row]) -> Run { Run { seed: 0, rows } }
+
+fn recursion_at_16(hybrids: [(Count, List<F64>)]) -> Outcome? {
+  summarize([run_of([row(16, hybrids)])])[0].recursion()
+}
+
+test "recursion is as good as the best threshold that splits" {
+  expect recursion_at_16([(4, [200.0]), (8, [50.0, 150.0]), (16, [80.0])]) == :faster
+  expect recursion_at_16([(4, [200.0]), (8, [50.0, 150.0]), (16, [100.0])]) == :noisy
+  expect recursion_at_16([(4, [200.0]), (16, [100.0])]) == :even
+  expect recursion_at_16([(4, [200.0])]) == :slower
+}
+
+test "a threshold above the size says nothing about recursion" {
+  expect recursion_at_16([(16, [200.0]), (17, [50.0])]) == :slower
+  expect recursion_at_16([(17, [50.0])]) is none
+  expect summarize([run_of([row(1, [(1, [50.0])])])])[0].recursion() is none
+}
+
+test crossover {
+  []                                       => none
+  [none, :slower, :even, :faster, :faster] => 3
+  [:faster, :faster]                       => 0
+  [:faster, :slower, :faster]              => 2
+  [:faster, :even]                         => none
+  [:noisy, :faster, :noisy, :faster]       => 1
+  [:slower, :noisy]                        => none
+}
+
+test "runs that are too short alone can be clear together" {
+  short = run_of([row(16, [(8, [80.0])], rounds: 3)])
+  expect summarize([short])[0].recursion() == :noisy
+  expect summarize([short, short])[0].recursion() == :faster
+}
+
+test "runs with different sizes are put in order" {
+  sizes =
+    summarize([run_of([row(8, []), row(32, [])]), run_of([row(4, []), row(8, []), row(16, [])])])
+  expect sizes.map(size => size.limbs) == [4, 8, 16, 32]
+}
+
+test "a threshold from a run on a busy machine is compared with that run's schoolbook" {
+  busy = Row {
+    limbs: 16,
+    schoolbook: repeating([300.0]),
+    karatsuba: repeating([1200.0]),
+    hybrids: [Hybrid { threshold: 16, times: repeating([150.0]) }],
+  }
+
+  size = summarize([run_of([row(16, [(8, [200.0])])]), run_of([busy])])[0]
+  expect size.scores[:hybrid(8)] == Score { outcome: :slower, speedup: 0.5 }
+  expect size.scores[:hybrid(16)] == Score { outcome: :faster, speedup: 2.0 }
+  expect size.scores[:karatsuba] == Score { outcome: :slower, speedup: 0.25 }
+}
