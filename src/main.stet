@@ -2,21 +2,45 @@
 import cli
 import io
 import system
+import extra/timing
+import ./contest
 import ./counts { Counts }
+import ./measure
 import ./natural { Disagreement }
+import ./report
+import ./runs { Run }
+import ./summary
 import ./verify { BadLine }
 
 // Finds the limb count at which Karatsuba multiplication starts to beat schoolbook.
 type Command =
+  | measure(Measure)                      // time each threshold at each size
   | verify(file: cli.FileOrDash, Verify)  // multiply the two numbers on each line, in hexadecimal
+
+data Measure {
+  sizes: Counts = default_sizes,            // operand sizes in limbs, as in 8,16,24 or 8..64:4
+  thresholds: Counts = default_thresholds,  // the hybrid recurses on this many limbs or more
+  time: TimePerCase = 100ms,                // how long to time each method at each size
+  rounds: Rounds = 100,                     // how many rounds to divide that time into
+  seed: Int?,                               // repeat the operands of an earlier run
+}
 
 data Verify {
   thresholds: Counts = default_thresholds,  // thresholds to check, as in 16,24,32 or 8..48:8
 }
 
+type TimePerCase = Duration where it > 0s, "must be more than 0"
+type Rounds = Int where it >= contest.min_rounds
+
+const default_sizes = Counts.range(8, 64, 4)
 const default_thresholds = Counts.range(8, 48, 8)
 
 Command is cli.Cli
+
+Measure is cli.Cli {
+  sizes as "-s --sizes COUNTS", thresholds as "-t --thresholds COUNTS"
+}
+
 Verify is cli.Cli { thresholds as "-t --thresholds COUNTS" }
 
 // The ways that a run can fail. Each one holds the message for the user.
@@ -29,6 +53,18 @@ fn describe(disagreement: Disagreement) -> Text {
 
 fn print(text: Str) {
   io.write_stdout(text) catch e { fail Failure.write_failed("the output is incomplete: {e}") }
+}
+
+fn run_measure(options: Measure) {
+  seed = options.seed else Random.below(1 << 48)
+  thresholds = options.thresholds.list()
+  pace = timing.Options { time_per_case: options.time, rounds: options.rounds }
+  rows = options.sizes.list()
+      .map(size => measure.measure_size(size, thresholds, seed, pace)) catch found {
+    fail Failure.disagreement("{describe(found)}, with --seed {seed}")
+  }
+
+  print(report.text(summary.summarize([Run { seed, rows }])))
 }
 
 fn run_verify(file: cli.FileOrDash, options: Verify) {
@@ -49,6 +85,7 @@ fn run_verify(file: cli.FileOrDash, options: Verify) {
 
 fn run(command: Command) {
   match command {
+    :measure(options) => run_measure(options)
     :verify(file, options) => run_verify(file, options)
   }
 }

@@ -1,0 +1,39 @@
+import ./made_up { row }
+import ./runs { Row, Run }
+
+fn summary_of(rows: [Row]) -> List<SizeSummary> { summary.summarize([Run { seed: 0, rows }]) }
+
+test "a report has every kind of row" {
+  sizes = summary_of([
+    row(4, [(8, [100.0]), (16, [0.0])]),
+    row(8, [(8, [200.0]), (16, [50.0])]),
+    row(12, [(8, [101.0]), (16, [100.0])]),
+    row(16, [(8, [125.0]), (16, [50.0, 200.0])]),
+    row(20, [(8, [125.0]), (16, [80.0])]),
+    row(24, [(16, [50.0])]),
+  ])
+
+  expected = """
+    limbs  schoolbook  Karatsuba    t=8    t=16   recursion
+        4      100 ns       0.25  (1.00)     (?)  not tried
+        8      100 ns       0.25   0.50   (2.00)  slower
+       12      100 ns       0.25   0.99   (1.00)  even
+       16      100 ns       0.25   0.80    1.25   TOO NOISY
+       20      100 ns       0.25   0.80    1.25   faster
+       24      100 ns       0.25      -    2.00   faster
+
+    {legend}
+
+    Recursion is reliably faster from 20 limbs.
+    The timings were too noisy to tell at 16 limbs. Try more time or more rounds.
+
+    """
+  expect text(sizes) == expected
+}
+
+test "the conclusion says when the crossover may be outside what was tried" {
+  expect conclusion(summary_of([row(16, [(32, [100.0])]), row(32, [(32, [50.0])])]))
+    == "Recursion is reliably faster from 32 limbs. It wasn't tried on fewer, so it may pay sooner."
+  expect conclusion(summary_of([row(8, [(8, [200.0])])]))
+    == "No size was found from which recursion is reliably faster."
+}
