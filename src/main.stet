@@ -9,12 +9,15 @@ import ./measure
 import ./natural { Disagreement }
 import ./report
 import ./runs { Run }
+import ./saved
 import ./summary
 import ./verify { BadLine }
 
 // Finds the limb count at which Karatsuba multiplication starts to beat schoolbook.
 type Command =
   | measure(Measure)                      // time each threshold at each size
+  | show(report: cli.File)                // print a saved report
+  | merge(reports: Reports, Merge)        // print several saved reports as one
   | verify(file: cli.FileOrDash, Verify)  // multiply the two numbers on each line, in hexadecimal
 
 data Measure {
@@ -22,13 +25,19 @@ data Measure {
   thresholds: Counts = default_thresholds,  // the hybrid recurses on this many limbs or more
   time: TimePerCase = 100ms,                // how long to time each method at each size
   rounds: Rounds = 100,                     // how many rounds to divide that time into
-  seed: Int?,                               // repeat the operands of an earlier run
+  seed: Int?,                               // repeat the operands of a saved run
+  save: cli.File?,                          // save the report
+}
+
+data Merge {
+  save: cli.File?,  // save the merged report
 }
 
 data Verify {
   thresholds: Counts = default_thresholds,  // thresholds to check, as in 16,24,32 or 8..48:8
 }
 
+type Reports = List<cli.File> where it.size > 0
 type TimePerCase = Duration where it > 0s, "must be more than 0"
 type Rounds = Int where it >= contest.min_rounds
 
@@ -41,6 +50,7 @@ Measure is cli.Cli {
   sizes as "-s --sizes COUNTS", thresholds as "-t --thresholds COUNTS"
 }
 
+Merge is cli.Cli
 Verify is cli.Cli { thresholds as "-t --thresholds COUNTS" }
 
 // The ways that a run can fail. Each one holds the message for the user.
@@ -55,6 +65,31 @@ fn print(text: Str) {
   io.write_stdout(text) catch e { fail Failure.write_failed("the output is incomplete: {e}") }
 }
 
+fn load_runs(reports: [cli.File]) -> List<Run> {
+  var all_runs = List<Run>()
+  for file in reports {
+    contents = io.read(file.path()) catch e { fail Failure.bad_input("{e}") }
+    all_runs.append(saved.decode(contents) catch e {
+      fail Failure.bad_input("{file.text()} isn't a saved report: {e}")
+    })
+  }
+
+  saved.distinct_runs(all_runs)
+}
+
+// Measuring takes a while, so a failed save still prints, and a closed pipe can't prevent the save.
+fn save_and_print(all_runs: [Run], output: Path?) {
+  text = report.text(summary.summarize(all_runs))
+  if output is some(path) {
+    io.save(path, saved.encode(all_runs)) catch e {
+      print(text)
+      fail Failure.write_failed("the report wasn't saved: {e}")
+    }
+  }
+
+  print(text)
+}
+
 fn run_measure(options: Measure) {
   seed = options.seed else Random.below(1 << 48)
   thresholds = options.thresholds.list()
@@ -64,7 +99,26 @@ fn run_measure(options: Measure) {
     fail Failure.disagreement("{describe(found)}, with --seed {seed}")
   }
 
-  print(report.text(summary.summarize([Run { seed, rows }])))
+  save_and_print([Run { seed, rows }], options.save?.path())
+}
+
+fn run_merge(reports: [cli.File], options: Merge) {
+  all_runs = load_runs(reports)
+
+  // Two merges into the same input at once would lose the runs of one of them.
+  if options.save is some(output) {
+    for file in reports {
+      is_same = io.is_same_file(file.path(), output.path()) catch e {
+        fail Failure.write_failed("{e}")
+      }
+
+      if is_same {
+        fail Failure.bad_input("--save names one of the reports to merge")
+      }
+    }
+  }
+
+  save_and_print(all_runs, options.save?.path())
 }
 
 fn run_verify(file: cli.FileOrDash, options: Verify) {
@@ -86,6 +140,8 @@ fn run_verify(file: cli.FileOrDash, options: Verify) {
 fn run(command: Command) {
   match command {
     :measure(options) => run_measure(options)
+    :show(file) => save_and_print(load_runs([file]), none)
+    :merge(reports, options) => run_merge(reports, options)
     :verify(file, options) => run_verify(file, options)
   }
 }

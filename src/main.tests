@@ -1,10 +1,20 @@
 // These tests run the real main on a simulated machine.
-import server/scenarios { CommandResult, run_command }
+import server/scenarios {
+  CommandResult, check_all_or_nothing, check_concurrent, read_file, run_command, start_command,
+  write_file,
+}
+import ./made_up { row }
 
 const numbers = "# a comment\n6 7\r\n\n  0xFFFFFFFFFFFFFFFF\t18446744073709551615 # full\n0 0x12"
 
+// It takes two of these to have enough rounds.
+fn short_run(seed: Int) -> Run {
+  Run { seed, rows: [row(8, [(8, [200.0])], rounds: 3), row(16, [(8, [50.0])], rounds: 3)] }
+}
+
 fn with_tool(scene: fn()) {
-  scenarios.run(main, autostart: false, files: [("numbers", numbers)], scene)
+  (a, b) = (saved.encode([short_run(1)]), saved.encode([short_run(2)]))
+  scenarios.run(main, autostart: false, files: [("numbers", numbers), ("a", a), ("b", b)], scene)
 }
 
 fn refusal(message: Str) -> CommandResult {
@@ -53,4 +63,81 @@ test "measure refuses options that make no sense" with scenarios {
     expect result.exit_code == 2 and result.stdout == ""
     expect result.stderr.starts_with("karatsuba: {option.cut(' ').0}")
   })
+}
+
+test "a saved report shows as it was printed" with scenarios {
+  with_tool(() => {
+    measured = run_command("measure -s 4 -t 4 --rounds 6 --seed 99 --save new")
+    expect measured.exit_code == 0
+    expect run_command("show new") == measured
+    expect saved.decode(read_file("new") else "").map(run => run.seed) == [99]
+  })
+}
+
+test "a report is printed even if it can't be saved" with scenarios {
+  with_tool(() => {
+    result = run_command("merge a b --save missing/both")
+    expect result.exit_code == 3 and result.stderr.contains("the report wasn't saved")
+    expect result.stdout == run_command("merge a b").stdout
+  })
+}
+
+test "a report is saved even if nobody reads the output" with scenarios {
+  with_tool(() => {
+    process = start_command("merge a b --save both")
+    process.close_output()
+    expect process.wait_for_exit(1m) == 3
+    expect read_file("both") == saved.encode([short_run(1), short_run(2)])
+  })
+}
+
+test "merging adds up the evidence, and counts each run once" with scenarios {
+  with_tool(() => {
+    expect run_command("show a").stdout.contains("too noisy to tell at 8, 16 limbs")
+    expect run_command("merge a a") == run_command("show a")
+    expect run_command("merge a b --save both").stdout.ends_with("faster from 16 limbs.\n")
+    expect run_command("merge both b a --save again") == run_command("show both")
+    expect read_file("again") == saved.encode([short_run(1), short_run(2)])
+  })
+}
+
+test "merge refuses a bad report, and never overwrites an input" with scenarios {
+  with_tool(() => {
+    expect run_command("merge a x") == refusal("\"x\": no such file or folder")
+    expect run_command("merge a b --save ./b")
+      == refusal("--save names one of the reports to merge")
+    result = run_command("merge a numbers --save b")
+    expect result.exit_code == 2 and result.stderr.contains("numbers isn't a saved report")
+    expect read_file("b") == saved.encode([short_run(2)])
+  })
+}
+
+test "extreme timings in a report don't crash the tool" with scenarios {
+  (x, y) = (each(0.0, 5e-324, 1.7e308), each(0.0, 5e-324, 1.7e308))
+  times = runs.Times { ..made_up.repeating([x, y, y]), overhead_ns: 0.0 }
+  extreme = runs.Row { ..row(8, [(8, [y, x])]), schoolbook: times }
+  with_tool(() => {
+    write_file("extreme", saved.encode([Run { seed: 0, rows: [extreme] }]))
+    expect run_command("show extreme").exit_code == 0
+  })
+}
+
+test "whatever fails, a saved report is the old one or the new one" with scenarios {
+  with_tool(() => {
+    write_file("both", saved.encode([short_run(3)]))
+    check_all_or_nothing("merge a b --save both", reads: ["show both"])
+  })
+}
+
+table Concurrent | arguments: Str {
+  save_one       | "merge a --save both"
+  save_two       | "merge a b --save both"
+  show           | "show both"
+}
+
+test "two commands at once act as if one ran after the other" (
+  first: Concurrent,
+  second: Concurrent,
+) with scenarios {
+  with_tool(() => check_concurrent(first.arguments, second.arguments))
 }

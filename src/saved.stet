@@ -1,0 +1,27 @@
+// A report as it's saved. It keeps every round of every run, so merging loses nothing.
+import json { Json }
+import ./runs { Run }
+
+pub data SavedReport { runs: List<Run> } where runs.size >= 1, "needs a run"
+
+pub SavedReport is Json { is_saved = true }
+
+pub fn encode(all_runs: [Run]) -> Text {
+  require all_runs.size >= 1
+
+  "{json.encode(SavedReport { runs: all_runs })}\n"
+}
+
+pub fn decode(contents: [u8]) -> List<Run> { json.decode<SavedReport>(contents).runs }
+
+// Drops the repeats of a run that's in several reports, which would pass for more evidence.
+pub fn distinct_runs(all_runs: [Run]) -> List<Run> {
+  // No run is lost or made up, and none is counted twice.
+  claim every run in all_runs { result.has(run) }
+  claim every run in result { all_runs.has(run) }
+  claim every later in 0..result.size { not result[..later].has(result[later]) }
+
+  var kept = List<Run>()
+  for run in all_runs { kept.push_unique(run) }
+  kept
+}

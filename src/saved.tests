@@ -1,0 +1,35 @@
+import ./made_up { row }
+
+const sample =
+  `{"runs":[{"seed":7,"rows":[{"limbs":8,"schoolbook":{"rounds_ns":[60.5],"overhead_ns":1},`
+    + `"karatsuba":{"rounds_ns":[600],"overhead_ns":1},`
+    + `"hybrids":[{"threshold":4,"times":{"rounds_ns":[90],"overhead_ns":1}},`
+    + `{"threshold":6,"times":{"rounds_ns":[70],"overhead_ns":1}}]}]}]}`
+
+test "a report reads back exactly" (seed: Int, nanoseconds: u32) {
+  run = Run { seed, rows: [row(8, [(4, [F64(nanoseconds) / 7.0])]), row(9, [])] }
+  expect decode(encode([run, run])) == [run, run]
+}
+
+test "the format is plain JSON" { expect encode(decode(sample)) == "{sample}\n" }
+
+test "a report that no run could have made is refused" {
+  damaged = each(
+    `{"runs":[]}`,
+    "\{}",
+    sample[..100],
+    sample.replace("[60.5]", "[]"),
+    sample.replace("[60.5]", "[-1]"),
+    sample.replace("[60.5]", "[1e999]"),
+    sample.replace(`"limbs":8`, `"limbs":0`),
+    sample.replace(`"threshold":6`, `"threshold":4`),
+  )
+
+  expect decode(damaged) fails json.Error { .. }
+}
+
+test "runs with the same seed are different runs if their timings differ" {
+  first = Run { seed: 1, rows: [row(8, [(4, [90.0])])] }
+  second = Run { seed: 1, rows: [row(8, [(4, [91.0])])] }
+  expect distinct_runs([first, second, first, second]) == [first, second]
+}
