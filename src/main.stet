@@ -3,6 +3,7 @@ import cli
 import io
 import system
 import extra/timing
+import ./compare
 import ./contest
 import ./counts { Counts }
 import ./measure
@@ -15,9 +16,10 @@ import ./verify { BadLine }
 
 // Finds the limb count at which Karatsuba multiplication starts to beat schoolbook.
 type Command =
-  | measure(Measure)                      // time each threshold at each size
-  | show(report: cli.File)                // print a saved report
-  | merge(reports: Reports, Merge)        // print several saved reports as one
+  | measure(Measure)  // time each threshold at each size
+  | show(report: cli.File)  // print a saved report
+  | merge(reports: Reports, Merge)  // print several saved reports as one
+  | compare(baseline: cli.File, current: cli.File)  // compare the saved reports of two builds
   | verify(file: cli.FileOrDash, Verify)  // multiply the two numbers on each line, in hexadecimal
 
 data Measure {
@@ -142,6 +144,7 @@ fn run(command: Command) {
     :measure(options) => run_measure(options)
     :show(file) => save_and_print(load_runs([file]), none)
     :merge(reports, options) => run_merge(reports, options)
+    :compare(baseline, current) => print(compare.text(load_runs([baseline]), load_runs([current])))
     :verify(file, options) => run_verify(file, options)
   }
 }

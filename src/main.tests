@@ -112,6 +112,17 @@ test "merge refuses a bad report, and never overwrites an input" with scenarios 
   })
 }
 
+test "compare takes the baseline first" with scenarios {
+  with_tool(() => {
+    expect run_command("merge a b --save both").exit_code == 0
+    result = run_command("compare a both")
+    expect result.exit_code == 0
+    expect result.stdout.contains("Baseline, 1 run: No size")
+    expect result.stdout.contains("Current, 2 runs: Recursion is reliably faster from 16 limbs.")
+    expect run_command("compare a x") == refusal("\"x\": no such file or folder")
+  })
+}
+
 test "extreme timings in a report don't crash the tool" with scenarios {
   (x, y) = (each(0.0, 5e-324, 1.7e308), each(0.0, 5e-324, 1.7e308))
   times = runs.Times { ..made_up.repeating([x, y, y]), overhead_ns: 0.0 }
@@ -119,6 +130,7 @@ test "extreme timings in a report don't crash the tool" with scenarios {
   with_tool(() => {
     write_file("extreme", saved.encode([Run { seed: 0, rows: [extreme] }]))
     expect run_command("show extreme").exit_code == 0
+    expect run_command("compare a extreme").exit_code == 0
   })
 }
 

@@ -1,0 +1,36 @@
+import ./made_up { row }
+
+fn build(run_count: Size, hybrid_ns: F64) -> List<Run> {
+  List.filled_by(run_count, seed => Run {
+    seed,
+    rows: [row(8, [(8, [200.0])]), row(16, [(8, [hybrid_ns])])],
+  })
+}
+
+fn line_for(output: Str, name: Str) -> Str {
+  output.lines().first_where(line => line.starts_with(name)) else panic("no line for {name}")
+}
+
+test "a slower build is shown, along with its crossover" {
+  output = text(build(6, 60.0), build(7, 120.0))
+  expect line_for(output, "16 limbs, threshold 8").ends_with("  2.00x slower, was 60.0 ns")
+  expect line_for(output, "16 limbs, schoolbook").contains("not clear")
+  expect output.ends_with("""
+
+    Baseline, 6 runs: Recursion is reliably faster from 16 limbs.
+    Current, 7 runs: No size was found from which recursion is reliably faster.
+
+    """)
+}
+
+test "too few runs show no change, however many rounds they have" {
+  output = text(build(6, 60.0), build(5, 120.0))
+  expect line_for(output, "16 limbs, threshold 8").contains("not clear")
+  expect output.ends_with("No change can be clear with fewer than 6 runs of each build.\n")
+}
+
+test "what only one build measured is listed" {
+  output = text(build(1, 60.0), [Run { seed: 0, rows: [row(32, [])] }])
+  expect line_for(output, "32 limbs, schoolbook").ends_with("new")
+  expect output.contains("Missing from the current runs: 16 limbs, threshold 8\n")
+}

@@ -1,0 +1,21 @@
+#!/bin/sh
+# Measures, saves, merges and compares on a real clock. The machine may be busy, so this only relies
+# on wide gaps: recursion is about 6 times as slow at 2 limbs, and 6 times as fast at 2,048.
+set -eu
+
+expect_line() {
+  grep -qE -- "$2" "$1" || { echo "expected '$2' in $1, but got: $(cat "$1")"; exit 1; }
+}
+
+for run in 1 2 3 4 5 6; do
+  "$PROGRAM" measure --sizes 2,2048 --thresholds 2,32 --time 50ms --rounds 20 --save "run$run" > out
+  "$PROGRAM" show "run$run" | diff - out
+done
+
+"$PROGRAM" merge run1 run2 run3 run4 run5 run6 --save all > out
+expect_line out '^ +2048 .* faster$'
+expect_line out '^Recursion is reliably faster from 2048 limbs\.$'
+
+"$PROGRAM" compare run1 all > out
+expect_line out '^2048 limbs, threshold 32 .* not clear'
+expect_line out '^Current, 6 runs: Recursion is reliably faster from 2048 limbs\.$'
