@@ -1,5 +1,6 @@
 // Arithmetic on slices of 64-bit limbs. A slice has its lowest limb first, and may end in zeros.
 import u128 { U128 }
+import ./positional { one_more_limb, split_at, value, weight }
 
 // Returns a * b + addend + carry. The largest that can be is 2^128 - 1, so the sums never wrap.
 pub inline fn multiply_add(a: u64, b: u64, addend: u64, carry: u64) -> U128 {
@@ -11,12 +12,19 @@ pub inline fn multiply_add(a: u64, b: u64, addend: u64, carry: u64) -> U128 {
 // Sets `row` to a * factor, and returns the limb that's carried out.
 pub inline fn set_product(edit row: [u64], a: [u64], factor: u64) -> u64 {
   require row.size == a.size
+  claim value(row) + result * weight(a.size) == value(a) * factor
 
   var carry: u64 = 0
   for i in 0..a.size {
+    invariant value(row[..i]) + carry * weight(i) == value(a[..i]) * factor
+
     wide = multiply_add(a[i], factor, 0, carry)
     row[i] = wide.low
     carry = wide.high
+    proof {
+      one_more_limb(row, i)
+      one_more_limb(a, i)
+    }
   }
 
   carry
@@ -25,18 +33,33 @@ pub inline fn set_product(edit row: [u64], a: [u64], factor: u64) -> u64 {
 // Adds a * factor to `row`, and returns the limb that's carried out.
 pub inline fn add_product(edit row: [u64], a: [u64], factor: u64) -> u64 {
   require row.size == a.size
+  claim value(row) + result * weight(a.size) == value(old row) + value(a) * factor
 
   // Four limbs to a pass is about a tenth faster than one, at the sizes where thresholds lie.
+  spec start = row
   var carry: u64 = 0, done = 0
   while done + 4 <= a.size {
+    invariant 0 <= done <= a.size and is_added_below(done, row, carry, start, a, factor)
+
     for k in 0..4 {
+      invariant is_added_below(done + k, row, carry, start, a, factor)
+
+      spec (before, carried) = (row, carry)
       carry = add_limb_product(edit row, a, done + k, factor, carry)
+      proof limb_is_added(done + k, before, carried, row, carry, start, a, factor)
     }
 
     done += 4
   }
 
-  for i in done..a.size { carry = add_limb_product(edit row, a, i, factor, carry) }
+  for i in done..a.size {
+    invariant is_added_below(i, row, carry, start, a, factor)
+
+    spec (before, carried) = (row, carry)
+    carry = add_limb_product(edit row, a, i, factor, carry)
+    proof limb_is_added(i, before, carried, row, carry, start, a, factor)
+  }
+
   carry
 }
 
@@ -46,6 +69,43 @@ inline fn add_limb_product(edit row: [u64], a: [u64], at: Int, factor: u64, carr
   wide = multiply_add(a[at], factor, row[at], carry)
   row[at] = wide.low
   wide.high
+}
+
+spec fn is_added_below(
+  at: Int,
+  row: [u64],
+  carry: u64,
+  start: [u64],
+  a: [u64],
+  factor: u64,
+) -> Bool {
+  0 <= at <= a.size
+    and row.size == a.size
+    and start.size == a.size
+    and row[at..] == start[at..]
+    and value(row[..at]) + carry * weight(at) == value(start[..at]) + value(a[..at]) * factor
+}
+
+proof fn limb_is_added(
+  at: Int,
+  before: [u64],
+  carried: u64,
+  row: [u64],
+  carry: u64,
+  start: [u64],
+  a: [u64],
+  factor: u64,
+) {
+  require is_added_below(at, before, carried, start, a, factor), at < a.size, row.size == a.size
+  require row == before.with_item_at(at, row[at])
+  require row[at] + carry * (1 << 64) == a[at] * factor + before[at] + carried
+  claim is_added_below(at + 1, row, carry, start, a, factor)
+
+  one_more_limb(row, at)
+  one_more_limb(start, at)
+  one_more_limb(a, at)
+  prove row[..at] == before[..at]
+  prove before[at] == start[at]
 }
 
 // A Bool carry in this form, with `|` and not `or`, compiles to a chain of add-with-carry

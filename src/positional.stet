@@ -1,0 +1,45 @@
+// What a slice of limbs means as a number. This is only for claims and their proofs.
+
+// 2^(64 n), which is what a 1 in limb n is worth.
+pub spec fn weight(n: Int) -> Int {
+  claim result >= 1
+
+  if n <= 0 { 1 } else { weight(n - 1) * (1 << 64) }
+}
+
+pub spec fn value(limbs: [u64]) -> Int {
+  claim 0 <= result < weight(limbs.size)
+
+  if limbs.size == 0 { return 0 }
+  top = limbs.size - 1
+  value(limbs[..top]) + limbs[top] * weight(top)
+}
+
+pub proof fn weights_multiply(m: Int, n: Int) {
+  require m >= 0, n >= 0
+  claim weight(m + n) == weight(m) * weight(n)
+
+  if n > 0 { weights_multiply(m, n - 1) }
+}
+
+pub proof fn one_more_limb(limbs: [u64], at: Int) {
+  require 0 <= at < limbs.size
+  claim value(limbs[..at + 1]) == value(limbs[..at]) + limbs[at] * weight(at)
+  claim weight(at + 1) == weight(at) * (1 << 64)
+}
+
+pub proof fn split_at(limbs: [u64], at: Int) {
+  require 0 <= at <= limbs.size
+  claim value(limbs) == value(limbs[..at]) + weight(at) * value(limbs[at..])
+
+  if at < limbs.size {
+    top = limbs.size - 1
+    split_at(limbs[..top], at)
+    weights_multiply(at, top - at)
+  }
+}
+
+pub proof fn zeros_are_zero(limbs: [u64]) {
+  require every limb in limbs { limb == 0 }
+  claim value(limbs) == 0
+}
