@@ -22,6 +22,11 @@ pub proof fn weights_multiply(m: Int, n: Int) {
   if n > 0 { weights_multiply(m, n - 1) }
 }
 
+pub proof fn weight_grows(m: Int, n: Int) {
+  require m <= n
+  claim weight(m) <= weight(n)
+}
+
 pub proof fn one_more_limb(limbs: [u64], at: Int) {
   require 0 <= at < limbs.size
   claim value(limbs[..at + 1]) == value(limbs[..at]) + limbs[at] * weight(at)
