@@ -48,3 +48,9 @@ pub proof fn zeros_are_zero(limbs: [u64]) {
   require every limb in limbs { limb == 0 }
   claim value(limbs) == 0
 }
+
+pub proof fn product_fits(a: [u64], b: [u64]) {
+  claim value(a) * value(b) < weight(a.size + b.size)
+
+  weights_multiply(a.size, b.size)
+}
