@@ -1,5 +1,6 @@
 // The ways to multiply that are checked against each other and timed.
 import ./karatsuba
+import ./positional { value }
 import ./schoolbook
 
 pub type Method = schoolbook | karatsuba | hybrid(threshold: Int)
@@ -22,8 +23,11 @@ pub fn Method.label(self) -> Text {
 // Overwrites `product` with a * b.
 pub fn Method.multiply(self, edit product: [u64], a: [u64], b: [u64], edit scratch: [u64]) {
   require product.size == a.size + b.size, scratch.size >= karatsuba.scratch_size(a.size, b.size)
+  claim value(product) == value(a) * value(b)
   claim never allocates
   claim never frees
+  claim never panics except ["deep recursion"]
+  claim terminates
 
   match self {
     :schoolbook => schoolbook.multiply(edit product, a, b)

@@ -1,6 +1,7 @@
 // Unsigned integers of any size.
 import ./karatsuba
 import ./method { Method, all_methods }
+import ./positional { one_more_limb, same_value_same_limbs, value, weight_grows }
 
 // The lowest limb comes first, and zero has no limbs.
 pub type Natural { pub readonly limbs: List<u64> }
@@ -8,11 +9,19 @@ pub type Natural { pub readonly limbs: List<u64> }
   claim @limbs.is_empty() or @limbs[@limbs.size - 1] != 0
 
 pub fn Natural.new(take limbs: List<u64>) -> Natural {
-  while not limbs.is_empty() and limbs[limbs.size - 1] == 0 { limbs.truncate(limbs.size - 1) }
+  claim value(result.limbs) == value(old limbs) and result.limbs.size <= (old limbs).size
+
+  while not limbs.is_empty() and limbs[limbs.size - 1] == 0 {
+    invariant value(limbs) == value(old limbs)
+
+    limbs.truncate(limbs.size - 1)
+  }
+
   Natural { limbs }
 }
 
 pub fn Natural.times(self, other: Natural, method: Method) -> Natural {
+  claim value(result.limbs) == value(@limbs) * value(other.limbs)
   claim result.limbs.size <= @limbs.size + other.limbs.size
 
   var product = List.filled(@limbs.size + other.limbs.size, u64(0))
@@ -21,11 +30,37 @@ pub fn Natural.times(self, other: Natural, method: Method) -> Natural {
   Natural(product)
 }
 
+// Any two methods give the same limbs, whatever their thresholds.
+pub proof fn methods_agree(a: Natural, b: Natural, first: Method, second: Method) {
+  claim a.times(b, first) == a.times(b, second)
+
+  equal_by_value(a.times(b, first), a.times(b, second))
+}
+
+proof fn equal_by_value(x: Natural, y: Natural) {
+  require value(x.limbs) == value(y.limbs)
+  claim x == y
+
+  if x.limbs.size < y.limbs.size { longer_is_larger(y, x) }
+  if y.limbs.size < x.limbs.size { longer_is_larger(x, y) }
+  same_value_same_limbs(x.limbs, y.limbs)
+}
+
+proof fn longer_is_larger(long: Natural, short: Natural) {
+  require long.limbs.size > short.limbs.size
+  claim value(long.limbs) > value(short.limbs)
+
+  one_more_limb(long.limbs, long.limbs.size - 1)
+  weight_grows(short.limbs.size, long.limbs.size - 1)
+}
+
 // A method whose product wasn't the same as schoolbook's.
 pub data Disagreement { method: Method, a_size: Size, b_size: Size }
 
 // Multiplies by every method, and fails unless they all give the same product.
 pub fn checked_product(a: Natural, b: Natural, thresholds: [Int]) -> Natural {
+  claim if succeeds { value(result.limbs) == value(a.limbs) * value(b.limbs) }
+
   agreed_product(a, b, thresholds, method => a.times(b, method))
 }
 

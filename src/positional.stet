@@ -54,3 +54,16 @@ pub proof fn product_fits(a: [u64], b: [u64]) {
 
   weights_multiply(a.size, b.size)
 }
+
+pub proof fn same_value_same_limbs(a: [u64], b: [u64]) {
+  require a.size == b.size, value(a) == value(b)
+  claim a == b
+
+  if a.size > 0 {
+    top = a.size - 1
+    one_more_limb(a, top)
+    one_more_limb(b, top)
+    prove a[top] == b[top]
+    same_value_same_limbs(a[..top], b[..top])
+  }
+}
