@@ -105,13 +105,12 @@ fn split_both(
     (b0, b1) = (value(b[..half]), value(b[half..]))
     split_at(a, half)
     split_at(b, half)
-    split_at(product, whole)
     weights_multiply(half, half)
     product_fits(a, b)
     term = middle_term(product, scratch[..whole], half, is_a_negative != is_b_negative)
     prove value(scratch[..whole]) == cross
     prove value(product[..whole]) == a0 * b0 and value(product[whole..]) == a1 * b1
-    prove term == a0 * b1 + a1 * b0 by { cases is_a_negative, is_b_negative }
+    prove term == a0 * b1 + a1 * b0
     prove value(product) + term * weight(half) == value(a) * value(b)
   }
 
@@ -159,6 +158,7 @@ inline fn add_middle(edit product: [u64], edit middle: [u64], half: Size, is_neg
   }
 }
 
+// a0 b0 + a1 b1 - (a0 - a1)(b0 - b1), given the size and the sign of that last product.
 spec fn middle_term(product: [u64], cross: [u64], half: Int, is_negative: Bool) -> Int {
   require 0 <= 2 * half <= product.size
 

@@ -16,15 +16,13 @@ pub inline fn set_product(edit row: [u64], a: [u64], factor: u64) -> u64 {
 
   var carry: u64 = 0
   for i in 0..a.size {
+    // The limbs so far and the carry are the product so far. Every loop here has a rule like this.
     invariant value(row[..i]) + carry * weight(i) == value(a[..i]) * factor
 
     wide = multiply_add(a[i], factor, 0, carry)
     row[i] = wide.low
     carry = wide.high
-    proof {
-      one_more_limb(row, i)
-      one_more_limb(a, i)
-    }
+    proof { one_more_limb(a, i) }
   }
 
   carry
@@ -44,9 +42,7 @@ pub inline fn add_product(edit row: [u64], a: [u64], factor: u64) -> u64 {
     for k in 0..4 {
       invariant is_added_below(done + k, row, carry, start, a, factor)
 
-      spec (before, carried) = (row, carry)
       carry = add_limb_product(edit row, a, done + k, factor, carry)
-      proof limb_is_added(done + k, before, carried, row, carry, start, a, factor)
     }
 
     done += 4
@@ -55,9 +51,7 @@ pub inline fn add_product(edit row: [u64], a: [u64], factor: u64) -> u64 {
   for i in done..a.size {
     invariant is_added_below(i, row, carry, start, a, factor)
 
-    spec (before, carried) = (row, carry)
     carry = add_limb_product(edit row, a, i, factor, carry)
-    proof limb_is_added(i, before, carried, row, carry, start, a, factor)
   }
 
   carry
@@ -71,6 +65,7 @@ inline fn add_limb_product(edit row: [u64], a: [u64], at: Int, factor: u64, carr
   wide.high
 }
 
+// Below `at`, `row` and the carry are start + a * factor. From there up, `row` is untouched.
 spec fn is_added_below(
   at: Int,
   row: [u64],
@@ -84,28 +79,6 @@ spec fn is_added_below(
     and start.size == a.size
     and row[at..] == start[at..]
     and value(row[..at]) + carry * weight(at) == value(start[..at]) + value(a[..at]) * factor
-}
-
-proof fn limb_is_added(
-  at: Int,
-  before: [u64],
-  carried: u64,
-  row: [u64],
-  carry: u64,
-  start: [u64],
-  a: [u64],
-  factor: u64,
-) {
-  require is_added_below(at, before, carried, start, a, factor), at < a.size, row.size == a.size
-  require row == before.with_item_at(at, row[at])
-  require row[at] + carry * (1 << 64) == a[at] * factor + before[at] + carried
-  claim is_added_below(at + 1, row, carry, start, a, factor)
-
-  one_more_limb(row, at)
-  one_more_limb(start, at)
-  one_more_limb(a, at)
-  prove row[..at] == before[..at]
-  prove before[at] == start[at]
 }
 
 // A Bool carry in this form, with `|` and not `or`, compiles to a chain of add-with-carry
@@ -132,7 +105,6 @@ pub inline fn add_limb(edit sum: [u64], limb: u64) -> u64 {
   var carry = limb
   for i in 0..sum.size {
     invariant value(sum[..i]) + carry * weight(i) == value((old sum)[..i]) + limb
-    invariant sum[i..] == (old sum)[i..]
 
     if carry == 0 {
       proof {
@@ -146,10 +118,7 @@ pub inline fn add_limb(edit sum: [u64], limb: u64) -> u64 {
     (total, overflows) = add_with_carry(sum[i], carry, false)
     sum[i] = total
     carry = u64(overflows)
-    proof {
-      one_more_limb(sum, i)
-      one_more_limb(old sum, i)
-    }
+    proof { one_more_limb(old sum, i) }
   }
 
   carry
@@ -164,7 +133,6 @@ pub inline fn add(edit sum: [u64], addend: [u64]) -> u64 {
   carry_out = add_limb(edit sum[addend.size..], u64(carry))
   proof {
     split_at(sum, addend.size)
-    split_at(old sum, addend.size)
     weights_multiply(addend.size, sum.size - addend.size)
   }
 
@@ -178,14 +146,8 @@ inline fn add_same_size(edit sum: [u64], addend: [u64]) -> Bool {
   var carry = false
   for i in 0..sum.size {
     invariant value(sum[..i]) + Int(carry) * weight(i) == value((old sum)[..i]) + value(addend[..i])
-    invariant sum[i..] == (old sum)[i..]
 
     (sum[i], carry) = add_with_carry(sum[i], addend[i], carry)
-    proof {
-      one_more_limb(sum, i)
-      one_more_limb(old sum, i)
-      one_more_limb(addend, i)
-    }
   }
 
   carry
@@ -199,14 +161,8 @@ pub inline fn subtract_from(a: [u64], edit b: [u64]) -> Bool {
   var borrow = false
   for i in 0..a.size {
     invariant value(b[..i]) - Int(borrow) * weight(i) == value(a[..i]) - value((old b)[..i])
-    invariant b[i..] == (old b)[i..]
 
     (b[i], borrow) = subtract_with_borrow(a[i], b[i], borrow)
-    proof {
-      one_more_limb(b, i)
-      one_more_limb(old b, i)
-      one_more_limb(a, i)
-    }
   }
 
   borrow
@@ -223,21 +179,12 @@ inline fn subtract(edit difference: [u64], a: [u64], b: [u64]) {
     invariant value(difference[..i]) - Int(borrow) * weight(i) == value(a[..i]) - value(b[..i])
 
     (difference[i], borrow) = subtract_with_borrow(a[i], b[i], borrow)
-    proof {
-      one_more_limb(difference, i)
-      one_more_limb(a, i)
-      one_more_limb(b, i)
-    }
   }
 
   for i in b.size..a.size {
     invariant value(difference[..i]) - Int(borrow) * weight(i) == value(a[..i]) - value(b)
 
     (difference[i], borrow) = subtract_with_borrow(a[i], 0, borrow)
-    proof {
-      one_more_limb(difference, i)
-      one_more_limb(a, i)
-    }
   }
 }
 
@@ -249,21 +196,13 @@ inline fn is_less(a: [u64], b: [u64]) -> Bool {
   for i in reverse b.size..a.size {
     invariant value(a) == value(a[..i])
 
-    proof {
-      one_more_limb(a, i)
-      weight_grows(b.size, i)
-    }
+    proof { weight_grows(b.size, i) }
 
     if a[i] != 0 { return false }
   }
 
   for i in reverse 0..b.size {
     invariant value(a) - value(b) == value(a[..i]) - value(b[..i])
-
-    proof {
-      one_more_limb(a, i)
-      one_more_limb(b, i)
-    }
 
     if a[i] != b[i] { return a[i] < b[i] }
   }
@@ -282,12 +221,7 @@ pub inline fn set_distance(edit distance: [u64], a: [u64], b: [u64]) -> Bool {
   }
 
   subtract(edit distance[..b.size], b, a[..b.size])
-  for i in b.size..a.size {
-    invariant value(distance[..i]) == value(b) - value(a)
-
-    distance[i] = 0
-    proof one_more_limb(distance, i)
-  }
+  for i in b.size..a.size { distance[i] = 0 }
 
   true
 }

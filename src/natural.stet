@@ -11,11 +11,7 @@ pub type Natural { pub readonly limbs: List<u64> }
 pub fn Natural.new(take limbs: List<u64>) -> Natural {
   claim value(result.limbs) == value(old limbs) and result.limbs.size <= (old limbs).size
 
-  while not limbs.is_empty() and limbs[limbs.size - 1] == 0 {
-    invariant value(limbs) == value(old limbs)
-
-    limbs.truncate(limbs.size - 1)
-  }
+  while not limbs.is_empty() and limbs[limbs.size - 1] == 0 { limbs.truncate(limbs.size - 1) }
 
   Natural { limbs }
 }
@@ -50,7 +46,6 @@ proof fn longer_is_larger(long: Natural, short: Natural) {
   require long.limbs.size > short.limbs.size
   claim value(long.limbs) > value(short.limbs)
 
-  one_more_limb(long.limbs, long.limbs.size - 1)
   weight_grows(short.limbs.size, long.limbs.size - 1)
 }
 

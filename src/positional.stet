@@ -62,8 +62,6 @@ pub proof fn same_value_same_limbs(a: [u64], b: [u64]) {
   if a.size > 0 {
     top = a.size - 1
     one_more_limb(a, top)
-    one_more_limb(b, top)
-    prove a[top] == b[top]
     same_value_same_limbs(a[..top], b[..top])
   }
 }

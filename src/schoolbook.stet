@@ -19,10 +19,6 @@ pub fn multiply(edit product: [u64], a: [u64], b: [u64]) {
   }
 
   product[a.size] = limbs.set_product(edit product[..a.size], a, b[0])
-  proof {
-    one_more_limb(product, a.size)
-    one_more_limb(b, 0)
-  }
 
   for row in 1..b.size {
     invariant value(product[..row + a.size]) == value(a) * value(b[..row])
