@@ -13,3 +13,20 @@
 5. I'm never told that recursion pays at a size where it wasn't measured to be reliably faster. A
    size that was too noisy to tell is flagged.
 6. Saving and merging reports loses no run, and counts none twice.
+
+## Other rules
+- Sizes and thresholds are sorted, and each is used once. They're from 1 to 2^46, above which no
+  list could hold the scratch space. A threshold of 1 acts as 2, since one limb can't be split.
+- With operands of different sizes, the threshold applies to the shorter one.
+- Timings leave out allocation. Both operands have exactly the size that's shown.
+- `--seed` repeats a run's operands. A saved report has the seed of each run.
+- In the table, `-` means that no run timed that threshold at that size, and `?` that the calls were
+  too short for the clock. That counts as too noisy.
+- A noisy size above the answer is flagged, but doesn't move the answer.
+- Merged runs may have different sizes and thresholds. A run with more rounds weighs more, and two
+  runs are the same run only if their seeds and all their timings are equal.
+- A report doesn't record its machine or build, so it's up to the user to merge like with like.
+- `--save` replaces its file whole or not at all. `merge` refuses to save over one of its inputs.
+  If the save fails, the report is still printed.
+- Noisy sizes, a missing answer and a slower build all exit with 0.
+- `verify` stops at the first bad line, after printing the products of the lines before it.
