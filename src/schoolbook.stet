@@ -1,17 +1,15 @@
 // Long multiplication, with one row for each limb of the second operand.
-import hint
 import ./limbs
 import ./positional { one_more_limb, split_at, value, weight, weights_multiply, zeros_are_zero }
 
-// Overwrites `product` with a * b. It's fastest if `a` is the longer operand.
+// Overwrites `product` with a * b. It's fastest if `a` is the longer operand. Don't make it inline:
+// the methods' timings are only comparable if they all run the same copy of it.
 pub fn multiply(edit product: [u64], a: [u64], b: [u64]) {
   require product.size == a.size + b.size
   claim value(product) == value(a) * value(b)
   claim never allocates
   claim never frees
 
-  // Every method has to run the same machine code here, or their timings couldn't be compared.
-  hint.no_inline()
   if b.is_empty() {
     product.fill(0)
     proof zeros_are_zero(product)
