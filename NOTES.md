@@ -17,6 +17,7 @@
 ## Other rules
 - Sizes and thresholds are sorted, and each is used once. They're from 1 to 2^46, above which no
   list could hold the scratch space. A threshold of 1 acts as 2, since one limb can't be split.
+- There is no smaller limit, so an absurd size or range runs until memory or patience gives out.
 - With operands of different sizes, the threshold applies to the shorter one.
 - Timings leave out allocation. Both operands have exactly the size that's shown.
 - `--seed` repeats a run's operands. A saved report has the seed of each run.

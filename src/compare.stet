@@ -10,7 +10,7 @@ import ./summary
 // run counts as one observation, where a report's own verdicts count each round.
 pub fn text(baseline: [Run], current: [Run]) -> Text {
   var output = timing.compare_runs(baseline.map(timing_report), current.map(timing_report))
-  output.add("\n\n{headline("Baseline", baseline)}\n{headline("Current", current)}\n")
+  output.add("\n\n{headline("Baseline", baseline)}{headline("Current", current)}")
   if min(baseline.size, current.size) < contest.min_rounds {
     output.add("No change can be clear with fewer than {contest.min_rounds} runs of each build.\n")
   }
@@ -19,7 +19,9 @@ pub fn text(baseline: [Run], current: [Run]) -> Text {
 }
 
 fn headline(build: Str, all_runs: [Run]) -> Text {
-  "{build}, {all_runs.size.with_noun("run", "runs")}: {report.conclusion(summary.summarize(all_runs))}"
+  sizes = summary.summarize(all_runs)
+  run_count = all_runs.size.with_noun("run", "runs")
+  "{build}, {run_count}: {report.conclusion(sizes)}\n{report.noise_warning(sizes)}"
 }
 
 fn timing_report(run: Run) -> timing.Report {

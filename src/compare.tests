@@ -34,3 +34,10 @@ test "what only one build measured is listed" {
   expect line_for(output, "32 limbs, schoolbook").ends_with("new")
   expect output.contains("Missing from the current runs: 16 limbs, threshold 8\n")
 }
+
+test "a build's noisy sizes are flagged beside its crossover" {
+  noisy = Run { seed: 0, rows: [row(8, [(8, [50.0, 150.0])]), row(16, [(8, [60.0])])] }
+  expect text([noisy], build(1, 60.0)).contains(
+    "Baseline, 1 run: Recursion is reliably faster from 16 limbs.\nThe timings were too noisy to tell at 8 limbs."
+  )
+}

@@ -78,7 +78,7 @@ pub fn conclusion(sizes: [SizeSummary]) -> Text {
   if is_lowest_tried { "{found} It wasn't tried on fewer, so it may pay sooner." } else { found }
 }
 
-fn noise_warning(sizes: [SizeSummary]) -> Text {
+pub fn noise_warning(sizes: [SizeSummary]) -> Text {
   noisy =
     sizes.filter_map(size => if size.recursion() is some(:noisy) { "{size.limbs}" } else { none })
   if noisy.is_empty() { return "" }
