@@ -1,5 +1,6 @@
 import big
-import ./samples { Limb, limbs_of }
+import ./plain
+import ./samples { Limb, any_word, limbs_of }
 
 fn rewritten(word: Str) -> Text? { hex(try parse(word)) }
 
@@ -27,4 +28,11 @@ test "digits agree with the library's big integers" (picks: List<Limb>) {
   expect hex(number) == "0x{reference.to_radix(16)}"
   expect parse(hex(number)) == number
   expect parse(reference.decimal()) == number
+}
+
+test "digits agree with the plain version" (is_long: Bool) {
+  word = any_word(if is_long { 3000 } else { 100 }, odds: 3)
+  number = parse(word)
+  expect number.map(found => copy found.limbs) == plain.parse(word)
+  if number is some(found) { expect hex(found) == plain.hex(found.limbs) }
 }

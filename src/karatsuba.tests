@@ -1,15 +1,11 @@
 import random
-import ./samples { Limb, dirty, full, limbs_of, reference_product }
+import ./plain
+import ./samples { Limb, dirty, extreme_limbs, full, limbs_of, pairs_of, reference_product }
 
 fn product_of(a: [u64], b: [u64], threshold: Int) -> List<u64> {
   var product = dirty(a.size + b.size), scratch = dirty(scratch_size(a.size, b.size))
   multiply(edit product, a, b, threshold, edit scratch)
   product
-}
-
-// Most limbs are full or empty, so that halves are often equal and carries run a long way.
-fn extreme_limbs(edit rng: random.Rng, size: Size) -> List<u64> {
-  List.filled_by(size, _ => [0, 0, full, full, 1, rng.next()][rng.below(6)])
 }
 
 test recurses {
@@ -46,4 +42,16 @@ test "long operands recurse correctly" (seed: u64, a_size: u8, b_size: u8) {
   var rng = random.new(seed)
   (a, b) = (extreme_limbs(edit rng, a_size), extreme_limbs(edit rng, b_size))
   expect product_of(a, b, 2 + rng.below(20)) == reference_product(a, b)
+}
+
+test "agrees with the plain version at every size that measure times" {
+  var rng = random.new(2)
+  for size in 0..=72 {
+    for (a, b) in pairs_of(edit rng, size, size) {
+      expected = plain.product(a, b)
+      for threshold in [2, 3, 4, 5, 8, 16, 24, 48] {
+        expect product_of(a, b, threshold) == expected
+      }
+    }
+  }
 }

@@ -3,7 +3,10 @@ import server/scenarios {
   CommandResult, check_all_or_nothing, check_concurrent, read_file, run_command, start_command,
   write_file,
 }
+import sim
 import ./made_up { row }
+import ./plain
+import ./samples { any_word }
 
 const numbers = "# a comment\n6 7\r\n\n  0xFFFFFFFFFFFFFFFF\t18446744073709551615 # full\n0 0x12"
 
@@ -43,6 +46,36 @@ test "verify stops at the first bad line" with scenarios {
     expect run_command("verify -", input: "1 ff")
       == refusal("line 1: expected decimal digits, or hexadecimal ones after 0x")
     expect run_command("verify x") == refusal("\"x\": no such file or folder")
+  })
+}
+
+fn any_line() -> List<u8> {
+  gap = sim.one_of([" ", "  ", "\t", " \r "])
+  words =
+    List.filled_by(sim.one_of([2, 2, 2, 2, 2, 2, 2, 2, 0, Sim.below(4)]), _ => any_word(400, 30))
+  concat([sim.one_of(["", gap]), words.join(gap), sim.one_of(["", gap, "\r", "#", " # 1 2"])])
+}
+
+test "verify agrees with the plain version" (count: u8) with scenarios {
+  input = concat([List.filled_by(count % 8, _ => any_line()).join("\n"), sim.one_of(["", "\n"])])
+  (output, bad_line) = plain.verify(input)
+  with_tool(() => {
+    write_file("generated", input)
+    result = run_command("verify generated")
+    expect result.stdout == output
+    if bad_line is some(number) {
+      expect result.exit_code == 2 and result.stderr.starts_with("karatsuba: line {number}: ")
+    } else {
+      expect result.exit_code == 0 and result.stderr == ""
+    }
+  })
+}
+
+test "verify skips a byte-order mark, but only at the start" with scenarios {
+  not_digits = refusal("line 2: expected decimal digits, or hexadecimal ones after 0x")
+  with_tool(() => {
+    expect run_command("verify -", input: "\u{feff}1 2\n\u{feff}3 4\n")
+      == CommandResult { ..not_digits, stdout: "0x1 * 0x2 = 0x2\n" }
   })
 }
 
