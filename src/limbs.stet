@@ -28,62 +28,9 @@ pub inline fn set_product(edit row: [u64], a: [u64], factor: u64) -> u64 {
   carry
 }
 
-// Adds a * factor to `row`, and returns the limb that's carried out.
-pub inline fn add_product(edit row: [u64], a: [u64], factor: u64) -> u64 {
-  require row.size == a.size
-  claim value(row) + result * weight(a.size) == value(old row) + value(a) * factor
-
-  // Four limbs to a pass is about a tenth faster than one, at the sizes where thresholds lie.
-  spec start = row
-  var carry: u64 = 0, done = 0
-  while done + 4 <= a.size {
-    invariant 0 <= done <= a.size and is_added_below(done, row, carry, start, a, factor)
-
-    for k in 0..4 {
-      invariant is_added_below(done + k, row, carry, start, a, factor)
-
-      carry = add_limb_product(edit row, a, done + k, factor, carry)
-    }
-
-    done += 4
-  }
-
-  for i in done..a.size {
-    invariant is_added_below(i, row, carry, start, a, factor)
-
-    carry = add_limb_product(edit row, a, i, factor, carry)
-  }
-
-  carry
-}
-
-inline fn add_limb_product(edit row: [u64], a: [u64], at: Int, factor: u64, carry: u64) -> u64 {
-  require row.size == a.size, 0 <= at < a.size
-
-  wide = multiply_add(a[at], factor, row[at], carry)
-  row[at] = wide.low
-  wide.high
-}
-
-// Below `at`, `row` and the carry are start + a * factor. From there up, `row` is untouched.
-spec fn is_added_below(
-  at: Int,
-  row: [u64],
-  carry: u64,
-  start: [u64],
-  a: [u64],
-  factor: u64,
-) -> Bool {
-  0 <= at <= a.size
-    and row.size == a.size
-    and start.size == a.size
-    and row[at..] == start[at..]
-    and value(row[..at]) + carry * weight(at) == value(start[..at]) + value(a[..at]) * factor
-}
-
 // A Bool carry in this form, with `|` and not `or`, compiles to a chain of add-with-carry
 // instructions. That's twice as fast as a sum in 128 bits.
-inline fn add_with_carry(a: u64, b: u64, carry: Bool) -> (u64, Bool) {
+pub inline fn add_with_carry(a: u64, b: u64, carry: Bool) -> (u64, Bool) {
   claim result.0 + Int(result.1) * (1 << 64) == a + b + Int(carry)
 
   partial = a +% b
