@@ -7,11 +7,16 @@
 // so three products of half the size do the work of four. Unlike the sums in the textbook form, the
 // differences never need an extra limb.
 import ./limbs
+import ./middle
 import ./positional { product_fits, split_at, value, weight, weights_multiply }
 import ./schoolbook
+import ./tiny
 
 // A single limb can't be split, so this threshold recurses as far as possible.
 pub const lowest_threshold = 2
+
+// Operands of equal size, up to this one, have code for just their size, which needs no loops.
+const max_fixed_size = 32
 
 // Whether operands are split, given the size of the shorter one.
 pub fn recurses(size: Int, threshold: Int) -> Bool { size >= max(threshold, lowest_threshold) }
@@ -24,7 +29,7 @@ pub fn scratch_size(a_size: Size, b_size: Size) -> Int { 4 * max(a_size, b_size)
 pub fn multiply(edit product: [u64], a: [u64], b: [u64], threshold: Int, edit scratch: [u64]) {
   require product.size == a.size + b.size, scratch.size >= scratch_size(a.size, b.size)
   decreases (max(a.size, b.size), 1)
-  claim value(product) == value(a) * value(b)
+  tested claim value(product) == value(a) * value(b)
   claim never allocates
   claim never frees
   claim never panics except ["deep recursion"]
@@ -34,6 +39,8 @@ pub fn multiply(edit product: [u64], a: [u64], b: [u64], threshold: Int, edit sc
   half = (long.size + 1) / 2
   if not recurses(short.size, threshold) {
     schoolbook.multiply(edit product, long, short)
+  } else if short.size == long.size <= max_fixed_size {
+    split_by_size<2, max_fixed_size>(edit product, long, short, threshold, edit scratch)
   } else if short.size <= half {
     split_longer(edit product, long, short, half, threshold, edit scratch)
   } else {
@@ -53,7 +60,7 @@ fn split_longer(
   require product.size == a.size + b.size, b.size <= half < a.size <= 2 * half
   require scratch.size >= 6 * half
   decreases (a.size, 0)
-  claim value(product) == value(a) * value(b)
+  tested claim value(product) == value(a) * value(b)
 
   // The two products overlap by the size of b, so that much of the first is set aside.
   overlap = b.size
@@ -82,13 +89,11 @@ fn split_both(
   require product.size == a.size + b.size, half < b.size <= a.size <= 2 * half
   require product.size >= 3 * half, scratch.size >= 6 * half
   decreases (a.size, 0)
-  claim value(product) == value(a) * value(b)
+  tested claim value(product) == value(a) * value(b)
 
   // The differences are kept in `product`, which isn't needed until they've been multiplied.
   whole = 2 * half
-  is_a_negative = limbs.set_distance(edit product[..half], a[..half], a[half..])
-  is_b_negative = limbs.set_distance(edit product[half..whole], b[..half], b[half..])
-  spec cross = value(product[..half]) * value(product[half..whole])
+  is_negative = set_distances(edit product[..whole], a, b, half)
   multiply(
     edit scratch[..whole],
     product[..half],
@@ -96,72 +101,108 @@ fn split_both(
     threshold,
     edit scratch[whole..],
   )
-
   multiply(edit product[..whole], a[..half], b[..half], threshold, edit scratch[whole..])
   multiply(edit product[whole..], a[half..], b[half..], threshold, edit scratch[whole..])
-
-  proof {
-    (a0, a1) = (value(a[..half]), value(a[half..]))
-    (b0, b1) = (value(b[..half]), value(b[half..]))
-    split_at(a, half)
-    split_at(b, half)
-    weights_multiply(half, half)
-    product_fits(a, b)
-    term = middle_term(product, scratch[..whole], half, is_a_negative != is_b_negative)
-    prove value(scratch[..whole]) == cross
-    prove value(product[..whole]) == a0 * b0 and value(product[whole..]) == a1 * b1
-    prove term == a0 * b1 + a1 * b0
-    prove value(product) + term * weight(half) == value(a) * value(b)
-  }
-
-  add_middle(edit product, edit scratch[..whole], half, is_a_negative != is_b_negative)
+  middle.add<4>(edit product, scratch[..whole], half, is_negative)
 }
 
-// `product` holds a0 b0 followed by a1 b1, and `middle` starts as |(a0 - a1)(b0 - b1)|. This turns
-// it into the middle term, and adds that to the product.
-inline fn add_middle(edit product: [u64], edit middle: [u64], half: Size, is_negative: Bool) {
-  require middle.size == 2 * half, 3 * half <= product.size <= 4 * half
-  spec term = middle_term(old product, old middle, half, is_negative)
-  proved require term >= 0, value(product) + term * weight(half) < weight(product.size)
-  claim value(product) == value(old product) + term * weight(half)
+// Writes |a0 - a1| and then |b0 - b1|, and returns whether their signs differ.
+inline fn set_distances(edit distances: [u64], a: [u64], b: [u64], half: Size) -> Bool {
+  require distances.size == 2 * half, half < a.size <= 2 * half, half < b.size <= 2 * half
 
-  (low, high) = (product[..2 * half], product[2 * half..])
-  var top = if is_negative {
-    i128(limbs.add(edit middle, low))
+  limbs.set_distance(edit distances[..half], a) != limbs.set_distance(edit distances[half..], b)
+}
+
+// Finds the code for the operands' size, which is from `low` to `high`, by a binary search.
+fn split_by_size<low, high>(
+  edit product: [u64],
+  a: [u64],
+  b: [u64],
+  threshold: Int,
+  edit scratch: [u64],
+) {
+  require low <= a.size <= high, b.size == a.size
+  require product.size == 2 * a.size, scratch.size >= 4 * a.size
+
+  if low == high {
+    split_fixed<low>(edit product, a, b, threshold, edit scratch)
+  } else if a.size <= (low + high) / 2 {
+    split_by_size<low, (low + high) / 2>(edit product, a, b, threshold, edit scratch)
   } else {
-    -i128(limbs.subtract_from(low, edit middle))
-  }
-
-  top += limbs.add(edit middle, high)
-
-  prove value(middle) + top * weight(2 * half) == term
-  prove top >= 0
-
-  // The whole product fits, so neither of these carries out of it.
-  _first_carry = limbs.add(edit product[half..], middle)
-  spec between = product
-  _second_carry = limbs.add_limb(edit product[3 * half..], u64(top))
-  proof {
-    split_at(old product, half)
-    split_at(between, half)
-    weights_multiply(half, product.size - half)
-    prove value(between) + _first_carry * weight(product.size)
-      == value(old product) + value(middle) * weight(half)
-    split_at(between, 3 * half)
-    split_at(product, 3 * half)
-    weights_multiply(3 * half, product.size - 3 * half)
-    prove value(product) + _second_carry * weight(product.size)
-      == value(between) + top * weight(3 * half)
-    weights_multiply(half, 2 * half)
-    prove value(product) + (_first_carry + _second_carry) * weight(product.size)
-      == value(old product) + term * weight(half)
+    split_by_size<(low + high) / 2 + 1, high>(edit product, a, b, threshold, edit scratch)
   }
 }
 
-// a0 b0 + a1 b1 - (a0 - a1)(b0 - b1), given the size and the sign of that last product.
-spec fn middle_term(product: [u64], cross: [u64], half: Int, is_negative: Bool) -> Int {
-  require 0 <= 2 * half <= product.size
+// `multiply`, for operands of n limbs each.
+inline fn multiply_fixed<n>(
+  edit product: [u64],
+  a: [u64],
+  b: [u64],
+  threshold: Int,
+  edit scratch: [u64],
+) {
+  require a.size == n, b.size == n, product.size == 2 * n, scratch.size >= 4 * n
 
-  ends = value(product[..2 * half]) + value(product[2 * half..])
-  if is_negative { ends + value(cross) } else { ends - value(cross) }
+  if n == 1 {
+    schoolbook.multiply_fixed<1>(edit product, a, b)
+  } else if n >= threshold {
+    split_fixed<n>(edit product, a, b, threshold, edit scratch)
+  } else {
+    schoolbook.multiply_fixed<n>(edit product, a, b)
+  }
+}
+
+inline fn split_fixed<n>(
+  edit product: [u64],
+  a: [u64],
+  b: [u64],
+  threshold: Int,
+  edit scratch: [u64],
+) {
+  require a.size == n, b.size == n, product.size == 2 * n, scratch.size >= 4 * n
+
+  if n <= tiny.max_size {
+    if threshold <= lowest_threshold {
+      tiny.multiply<n>(edit product, a, b)
+      return
+    }
+  }
+
+  split_both_fixed<n, (n + 1) / 2>(edit product, a, b, threshold, edit scratch)
+}
+
+// `split_both`, for operands of n limbs each.
+fn split_both_fixed<n, half>(
+  edit product: [u64],
+  a: [u64],
+  b: [u64],
+  threshold: Int,
+  edit scratch: [u64],
+) {
+  require a.size == n, b.size == n, product.size == 2 * n, scratch.size >= 4 * n
+
+  whole = 2 * half
+  is_negative = set_distances(edit product[..whole], a[..n], b[..n], half)
+  multiply_fixed<half>(
+    edit scratch[..whole],
+    product[..half],
+    product[half..whole],
+    threshold,
+    edit scratch[whole..],
+  )
+  multiply_fixed<half>(
+    edit product[..whole],
+    a[..half],
+    b[..half],
+    threshold,
+    edit scratch[whole..],
+  )
+  multiply_fixed<n - half>(
+    edit product[whole..2 * n],
+    a[half..n],
+    b[half..n],
+    threshold,
+    edit scratch[whole..],
+  )
+  middle.add<min(half, 6)>(edit product[..2 * n], scratch[..whole], half, is_negative)
 }

@@ -1,6 +1,6 @@
 // Arithmetic on slices of 64-bit limbs. A slice has its lowest limb first, and may end in zeros.
 import u128 { U128 }
-import ./positional { one_more_limb, split_at, value, weight, weight_grows, weights_multiply }
+import ./positional { one_more_limb, split_at, value, weight, weights_multiply }
 
 // Returns a * b + addend + carry. The largest that can be is 2^128 - 1, so the sums never wrap.
 pub inline fn multiply_add(a: u64, b: u64, addend: u64, carry: u64) -> U128 {
@@ -29,7 +29,8 @@ pub inline fn set_product(edit row: [u64], a: [u64], factor: u64) -> u64 {
 }
 
 // A Bool carry in this form, with `|` and not `or`, compiles to a chain of add-with-carry
-// instructions. That's twice as fast as a sum in 128 bits.
+// instructions. That's twice as fast as a sum in 128 bits. Write each chain as one loop, since a
+// first link that's outside it passes its carry through a register.
 pub inline fn add_with_carry(a: u64, b: u64, carry: Bool) -> (u64, Bool) {
   claim result.0 + Int(result.1) * (1 << 64) == a + b + Int(carry)
 
@@ -38,7 +39,7 @@ pub inline fn add_with_carry(a: u64, b: u64, carry: Bool) -> (u64, Bool) {
   (sum, (partial < a) | (sum < partial))
 }
 
-inline fn subtract_with_borrow(a: u64, b: u64, borrow: Bool) -> (u64, Bool) {
+pub inline fn subtract_with_borrow(a: u64, b: u64, borrow: Bool) -> (u64, Bool) {
   claim result.0 - Int(result.1) * (1 << 64) == a - b - Int(borrow)
 
   partial = a -% b
@@ -100,26 +101,32 @@ inline fn add_same_size(edit sum: [u64], addend: [u64]) -> Bool {
   carry
 }
 
-// Sets `b` to a - b, and returns whether that borrowed.
-pub inline fn subtract_from(a: [u64], edit b: [u64]) -> Bool {
-  require a.size == b.size
-  claim value(b) - Int(result) * weight(b.size) == value(a) - value(old b)
+// Adds an amount that may be negative to `sum`, which wraps around.
+pub inline fn add_small(edit sum: [u64], amount: Int) {
+  tested claim (value(sum) - value(old sum) - amount) % weight(sum.size) == 0
 
-  var borrow = false
-  for i in 0..a.size {
-    invariant value(b[..i]) - Int(borrow) * weight(i) == value(a[..i]) - value((old b)[..i])
+  if sum.is_empty() { return }
+  limb = sum[0] +% u64.wrap(amount)
+  carry = Int(limb < sum[0]) - Int(amount < 0)
+  sum[0] = limb
 
-    (b[i], borrow) = subtract_with_borrow(a[i], b[i], borrow)
-  }
-
-  borrow
+  // This is rare if the amount is small.
+  if carry != 0 { ripple(edit sum[1..], is_borrow: carry < 0) }
 }
 
-// Sets `difference` to a - b, where `b` isn't the larger.
-inline fn subtract(edit difference: [u64], a: [u64], b: [u64]) {
+// Adds 1 or -1 to `sum`, which wraps around.
+fn ripple(edit sum: [u64], is_borrow: Bool) {
+  (step, wrapped) = if is_borrow { (u64.max_value(), u64.max_value()) } else { (u64(1), u64(0)) }
+  for edit limb in sum {
+    limb = limb +% step
+    if limb != wrapped { return }
+  }
+}
+
+// Sets `difference` to a - b, and returns whether that borrowed.
+inline fn subtract(edit difference: [u64], a: [u64], b: [u64]) -> Bool {
   require difference.size == a.size, a.size >= b.size
-  proved require value(a) >= value(b)
-  claim value(difference) == value(a) - value(b)
+  claim value(difference) - Int(result) * weight(a.size) == value(a) - value(b)
 
   var borrow = false
   for i in 0..b.size {
@@ -133,42 +140,49 @@ inline fn subtract(edit difference: [u64], a: [u64], b: [u64]) {
 
     (difference[i], borrow) = subtract_with_borrow(a[i], 0, borrow)
   }
+
+  borrow
 }
 
-inline fn is_less(a: [u64], b: [u64]) -> Bool {
-  require a.size >= b.size
-  claim result == (value(a) < value(b))
-  claim if result { value(a) == value(a[..b.size]) }
-
-  for i in reverse b.size..a.size {
-    invariant value(a) == value(a[..i])
-
-    proof { weight_grows(b.size, i) }
-
-    if a[i] != 0 { return false }
+fn negate(edit number: [u64]) {
+  var borrow = false
+  for i in 0..number.size {
+    (number[i], borrow) = subtract_with_borrow(0, number[i], borrow)
   }
-
-  for i in reverse 0..b.size {
-    invariant value(a) - value(b) == value(a[..i]) - value(b[..i])
-
-    if a[i] != b[i] { return a[i] < b[i] }
-  }
-
-  false
 }
 
-// Sets `distance` to |a - b|, and returns whether a - b is negative.
-pub inline fn set_distance(edit distance: [u64], a: [u64], b: [u64]) -> Bool {
-  require distance.size == a.size, a.size >= b.size
-  claim value(distance) == if result { value(b) - value(a) } else { value(a) - value(b) }
+// Splits `number` at the size of `distance`, and sets that to |low - high|. Returns whether
+// low - high is negative.
+pub inline fn set_distance(edit distance: [u64], number: [u64]) -> Bool {
+  require distance.size < number.size <= 2 * distance.size
+  tested claim value(distance) * (if result { -1 } else { 1 })
+    == value(number[..distance.size]) - value(number[distance.size..])
 
-  if not is_less(a, b) {
-    subtract(edit distance, a, b)
-    return false
+  // The top limbs nearly always tell which half is larger, and that picks the order without a
+  // branch. If they mislead, the subtraction borrows.
+  half = distance.size
+  var is_swapped = false, borrow = false
+  if number.size == 2 * half {
+    is_swapped = number[half - 1] < number[2 * half - 1]
+    larger = half * Int(is_swapped)
+    borrow = subtract(edit distance, number[larger..][..half], number[half - larger..][..half])
+  } else {
+    borrow = subtract(edit distance, number[..half], number[half..])
   }
 
-  subtract(edit distance[..b.size], b, a[..b.size])
-  for i in b.size..a.size { distance[i] = 0 }
+  if borrow {
+    negate(edit distance)
+    return true
+  }
 
-  true
+  is_swapped
+}
+
+// The first n limbs, in an array that can stay in registers.
+pub inline fn load<n>(from: [u64]) -> [u64; n] {
+  require from.size >= n
+
+  var first = [u64(0); n]
+  for i in 0..n { first[i] = from[i] }
+  first
 }

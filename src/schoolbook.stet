@@ -10,13 +10,63 @@ import ./positional { value }
 // The widest window for which x86-64 has enough registers.
 const band_size = 7
 
-// Overwrites `product` with a * b. It's fastest if `a` is the longer operand. Don't make it inline:
-// the methods' timings are only comparable if they all run the same copy of it.
+// Operands of equal size, up to this one, have code for just their size, which needs no loops.
+const max_fixed_size = 16
+
+// Overwrites `product` with a * b. It's fastest if `a` is the longer operand.
 pub fn multiply(edit product: [u64], a: [u64], b: [u64]) {
   require product.size == a.size + b.size
   tested claim value(product) == value(a) * value(b)
   claim never allocates
   claim never frees
+
+  if a.size == b.size and 1 <= a.size <= max_fixed_size {
+    multiply_by_size<1, max_fixed_size>(edit product, a, b)
+  } else {
+    any_bands(edit product, a, b)
+  }
+}
+
+// Finds the code for the operands' size, which is from `low` to `high`, by a binary search.
+fn multiply_by_size<low, high>(edit product: [u64], a: [u64], b: [u64]) {
+  require low <= a.size <= high, b.size == a.size, product.size == 2 * a.size
+
+  if low == high {
+    multiply_fixed<low>(edit product, a, b)
+  } else if a.size <= (low + high) / 2 {
+    multiply_by_size<low, (low + high) / 2>(edit product, a, b)
+  } else {
+    multiply_by_size<(low + high) / 2 + 1, high>(edit product, a, b)
+  }
+}
+
+// `multiply`, for operands of n limbs each. Don't make the functions that it calls inline: the
+// methods' timings are only comparable if they all run the same copy of those.
+pub inline fn multiply_fixed<n>(edit product: [u64], a: [u64], b: [u64]) {
+  require a.size == n, b.size == n, product.size == 2 * n
+
+  if n <= max_fixed_size {
+    even_bands<n, (n + band_size - 1) / band_size>(edit product, a, b)
+  } else {
+    any_bands(edit product, a, b)
+  }
+}
+
+// The bands are all as wide, apart from the first, which also has the leftover rows.
+fn even_bands<n, count>(edit product: [u64], a: [u64], b: [u64]) {
+  require a.size == n, b.size == n, product.size == 2 * n
+
+  width = n / count
+  first = width + n % count
+  set_band<n / count + n % count>(edit product[..first + n], a[..n], b[..first])
+  for band in 0..count - 1 {
+    row = first + band * width
+    add_band<n / count>(edit product[row..row + width + n], a[..n], b[row..row + width])
+  }
+}
+
+fn any_bands(edit product: [u64], a: [u64], b: [u64]) {
+  require product.size == a.size + b.size
 
   if b.is_empty() {
     product.fill(0)
