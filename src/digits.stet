@@ -1,10 +1,8 @@
 // Converts between numbers and their digits.
-import ./limbs
+import ./decimal
 import ./natural { Natural }
 
 const hex_digits_per_limb = 16
-const decimal_digits_per_limb = 19
-const decimal_limb_base: u64 = 10_000_000_000_000_000_000
 
 // Reads decimal digits, or hexadecimal ones after 0x.
 pub fn parse(word: [u8]) -> Natural? {
@@ -17,30 +15,18 @@ fn parse_hex(digits: [u8]) -> Natural? {
 }
 
 fn parse_decimal(digits: [u8]) -> Natural? {
-  groups = try digit_groups(digits, 10, decimal_digits_per_limb)
-
-  // Each group, from the highest down, makes the number so far one limb longer.
-  var number = List.filled(groups.size, u64(0)), next = List.filled(groups.size, u64(0))
-  for size in 0..groups.size {
-    next[size] = limbs.set_product(edit next[..size], number[..size], decimal_limb_base)
-    _ = limbs.add_limb(edit next[..size + 1], groups[groups.size - 1 - size])
-    swap(edit number, edit next)
-  }
-
-  Natural(number)
+  Natural(decimal.to_limbs(try digit_groups(digits, 10, decimal.digits_per_group)))
 }
 
 // The value of each group of `width` digits, with the lowest group first.
-fn digit_groups(digits: [u8], radix: u8, width: Size) -> List<u64>? {
+inline fn digit_groups(digits: [u8], radix: Int, width: Size) -> List<u64>? {
   require 2 <= radix <= 16, width > 0
 
   if digits.is_empty() { return none }
-  var groups = List<u64>(), end = digits.size
-  while end > 0 {
+  var groups = List.filled(digits.size.ceil_div(width), u64(0)), end = digits.size
+  for edit group in groups {
     start = max(end - width, 0)
-    var group: u64 = 0
-    for digit in digits[start..end] { group = group * radix + u64(try digit.to_digit(radix)) }
-    groups.push(group)
+    group = try digits[start..end].parse_digits_u64(radix)
     end = start
   }
 

@@ -36,3 +36,10 @@ test "digits agree with the plain version" (is_long: Bool) {
   expect number.map(found => copy found.limbs) == plain.parse(word)
   if number is some(found) { expect hex(found) == plain.hex(found.limbs) }
 }
+
+test "decimal numbers are read whole at each length where their runs change" {
+  groups = each(1, 47, 48, 49, 96, 97, 193, 385)
+  digits = each(19 * groups - 18, 19 * groups)
+  word = each("9".repeat(digits), "1".pad_end(digits, '0'), "7".pad_start(digits, '0'))
+  expect parse(word).map(found => copy found.limbs) == plain.parse(word)
+}

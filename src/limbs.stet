@@ -2,27 +2,26 @@
 import u128 { U128 }
 import ./positional { one_more_limb, split_at, value, weight, weights_multiply }
 
-// Returns a * b + addend + carry. The largest that can be is 2^128 - 1, so the sums never wrap.
-pub inline fn multiply_add(a: u64, b: u64, addend: u64, carry: u64) -> U128 {
-  claim result.value() == a * b + addend + carry
+// Returns a * b + carry. That's always below 2^128, so the sum never wraps.
+inline fn multiply_add(a: u64, b: u64, carry: u64) -> U128 {
+  claim result.value() == a * b + carry
 
-  u128.mul_wide(a, b).wrapping_add(U128 { low: addend }).wrapping_add(U128 { low: carry })
+  u128.mul_wide(a, b).wrapping_add(U128 { low: carry })
 }
 
-// Sets `row` to a * factor, and returns the limb that's carried out.
-pub inline fn set_product(edit row: [u64], a: [u64], factor: u64) -> u64 {
-  require row.size == a.size
-  claim value(row) + result * weight(a.size) == value(a) * factor
+// Sets `number` to number * factor + addend, and returns the limb that's carried out.
+pub inline fn scale(edit number: [u64], factor: u64, addend: u64) -> u64 {
+  claim value(number) + result * weight(number.size) == value(old number) * factor + addend
 
-  var carry: u64 = 0
-  for i in 0..a.size {
+  var carry = addend
+  for i in 0..number.size {
     // The limbs so far and the carry are the product so far. Every loop here has a rule like this.
-    invariant value(row[..i]) + carry * weight(i) == value(a[..i]) * factor
+    invariant value(number[..i]) + carry * weight(i) == value((old number)[..i]) * factor + addend
 
-    wide = multiply_add(a[i], factor, 0, carry)
-    row[i] = wide.low
+    wide = multiply_add(number[i], factor, carry)
+    number[i] = wide.low
     carry = wide.high
-    proof { one_more_limb(a, i) }
+    proof { one_more_limb(old number, i) }
   }
 
   carry
@@ -47,7 +46,7 @@ pub inline fn subtract_with_borrow(a: u64, b: u64, borrow: Bool) -> (u64, Bool) 
 }
 
 // Adds one limb to `sum`, and returns what's carried out.
-pub inline fn add_limb(edit sum: [u64], limb: u64) -> u64 {
+inline fn add_limb(edit sum: [u64], limb: u64) -> u64 {
   claim value(sum) + result * weight(sum.size) == value(old sum) + limb
 
   var carry = limb
