@@ -1,8 +1,9 @@
 // Converts between numbers and their digits.
+import codec
 import ./decimal
 import ./natural { Natural }
 
-const hex_digits_per_limb = 16
+pub const hex_digits_per_limb = 16
 
 // Reads decimal digits, or hexadecimal ones after 0x.
 pub fn parse(word: [u8]) -> Natural? {
@@ -11,35 +12,41 @@ pub fn parse(word: [u8]) -> Natural? {
 }
 
 fn parse_hex(digits: [u8]) -> Natural? {
-  Natural(try digit_groups(digits, 16, hex_digits_per_limb))
+  if digits.is_empty() { return none }
+
+  // The highest limb has from 1 to 16 digits, and the others have all of theirs.
+  highest = (digits.size - 1) / hex_digits_per_limb
+  highest_end = digits.size - highest * hex_digits_per_limb
+  bytes = try codec.from_hex(digits[highest_end..])
+  var limbs = List.filled(highest + 1, u64(0))
+  limbs[highest] = try digits[..highest_end].parse_digits_u64(16)
+  for i in 0..highest { limbs[highest - 1 - i] = bytes.load_be64(8 * i) }
+  Natural(limbs)
 }
 
 fn parse_decimal(digits: [u8]) -> Natural? {
-  Natural(decimal.to_limbs(try digit_groups(digits, 10, decimal.digits_per_group)))
-}
-
-// The value of each group of `width` digits, with the lowest group first.
-inline fn digit_groups(digits: [u8], radix: Int, width: Size) -> List<u64>? {
-  require 2 <= radix <= 16, width > 0
-
   if digits.is_empty() { return none }
-  var groups = List.filled(digits.size.ceil_div(width), u64(0)), end = digits.size
+
+  var groups = List.filled(digits.size.ceil_div(decimal.digits_per_group), u64(0))
+  var end = digits.size
   for edit group in groups {
-    start = max(end - width, 0)
-    group = try digits[start..end].parse_digits_u64(radix)
+    start = max(end - decimal.digits_per_group, 0)
+    group = try digits[start..end].parse_digits_u64(10)
     end = start
   }
 
-  groups
+  Natural(decimal.to_limbs(groups))
 }
 
 // Lowercase, after 0x, and with no leading zeros.
-pub fn hex(number: Natural) -> Text {
-  highest = number.limbs.last() else return "0x0"
-  var text = "0x{highest.hex(1)}"
-  for limb in reverse number.limbs[..number.limbs.size - 1] {
-    text.add(limb.hex(hex_digits_per_limb))
-  }
+pub fn add_hex(edit text: Text, number: Natural) {
+  text.add("0x{(number.limbs.last() else 0).hex(1)}")
 
-  text
+  var bytes = [u8(0); 512], end = number.limbs.size - 1
+  while end > 0 {
+    count = min(end, bytes.size / 8)
+    for i in 0..count { bytes.store_be64(8 * i, number.limbs[end - 1 - i]) }
+    codec.add_hex(edit text, bytes[..8 * count])
+    end -= count
+  }
 }

@@ -2,6 +2,12 @@ import big
 import ./plain
 import ./samples { Limb, any_word, limbs_of }
 
+fn hex(number: Natural) -> Text {
+  var text = ""
+  add_hex(edit text, number)
+  text
+}
+
 fn rewritten(word: Str) -> Text? { hex(try parse(word)) }
 
 test rewritten {
