@@ -3,7 +3,7 @@ import codec
 import ./decimal
 import ./natural { Natural }
 
-pub const hex_digits_per_limb = 16
+const hex_digits_per_limb = 16
 
 // Reads decimal digits, or hexadecimal ones after 0x.
 pub fn parse(word: [u8]) -> Natural? {
@@ -38,15 +38,18 @@ fn parse_decimal(digits: [u8]) -> Natural? {
   Natural(decimal.to_limbs(groups))
 }
 
-// Lowercase, after 0x, and with no leading zeros.
-pub fn add_hex(edit text: Text, number: Natural) {
+// Lowercase, after 0x, and with no leading zeros. It calls `drain` after each kilobyte or less,
+// which may empty `text`, so that a long number needn't be held whole.
+pub fn add_hex<E>(edit text: Text, number: Natural, drain: fn(edit Text) fails E) {
   text.add("0x{(number.limbs.last() else 0).hex(1)}")
+  drain(edit text)
 
   var bytes = [u8(0); 512], end = number.limbs.size - 1
   while end > 0 {
     count = min(end, bytes.size / 8)
     for i in 0..count { bytes.store_be64(8 * i, number.limbs[end - 1 - i]) }
     codec.add_hex(edit text, bytes[..8 * count])
+    drain(edit text)
     end -= count
   }
 }

@@ -4,7 +4,7 @@ import ./samples { Limb, any_word, limbs_of }
 
 fn hex(number: Natural) -> Text {
   var text = ""
-  add_hex(edit text, number)
+  add_hex(edit text, number, (edit _) => {})
   text
 }
 

@@ -1,8 +1,10 @@
 // The command line, the files and the exit codes.
 import cli
+import cores
 import io
 import system
 import extra/timing
+import ./batches
 import ./compare
 import ./contest
 import ./counts { Counts }
@@ -12,7 +14,7 @@ import ./report
 import ./runs { Run }
 import ./saved
 import ./summary
-import ./verify { BadLine }
+import ./verify { Batch }
 
 // Finds the limb count at which Karatsuba multiplication starts to beat schoolbook.
 type Command =
@@ -123,20 +125,48 @@ fn run_merge(reports: [cli.File], options: Merge) {
   save_and_print(all_runs, options.save?.path())
 }
 
+type Input { reader: io.Reader, cutter: batches.Cutter }
+
+fn Input.next_batch(edit self) -> List<u8>? {
+  @cutter.next(() => @reader.next()) catch e { fail Failure.bad_input("{e}") }
+}
+
+// Output is written once there's this much, and at the end of each batch.
+const output_bytes = 60 * 1024
+
+fn print_batch(edit line_number: Int, take batch: Batch) {
+  var text = ""
+  text.reserve(output_bytes + 4096)
+  for product in batch.products {
+    product.add_line(edit text, (edit so_far) => {
+      if so_far.size >= output_bytes {
+        print(so_far)
+        so_far.clear()
+      }
+    })
+  }
+
+  if not text.is_empty() { print(text) }
+  line_number += batch.lines_read
+  match batch.problem {
+    some(:bad_line(bad)) => fail Failure.bad_input("line {line_number}: {bad.message}")
+    some(:disagreement(found)) => fail Failure.disagreement("line {line_number}: {describe(found)}")
+    none => {}
+  }
+}
+
+// Every core multiplies batches of lines, and their products are printed in order.
 fn run_verify(file: cli.FileOrDash, options: Verify) {
   thresholds = options.thresholds.list()
-  var line_number = 0
-  io.reader_or_stdin(file.path()).each_line(line => {
-    line_number += 1
-    if verify.product_line(line, thresholds) is some(text) { print(text) }
-  }) catch e {
-    fail match e {
-      BadLine(problem) => Failure.bad_input("line {line_number}: {problem.message}")
-      Disagreement(found) => Failure.disagreement("line {line_number}: {describe(found)}")
-      io.Error(reason) => Failure.bad_input("{reason}")
-      Failure(failure) => failure
-    }
-  }
+  reader = io.reader_or_stdin(file.path()) catch e { fail Failure.bad_input("{e}") }
+  _ = cores.fold_stream(
+    Input { reader, cutter: batches.Cutter() },
+    Input.next_batch,
+    :in_order,
+    0,
+    lines => verify.run_batch(lines, thresholds),
+    print_batch,
+  )
 }
 
 fn run(command: Command) {

@@ -1,7 +1,7 @@
 // These tests run the real main on a simulated machine.
 import server/scenarios {
-  CommandResult, check_all_or_nothing, check_concurrent, read_file, run_command, start_command,
-  write_file,
+  CommandResult, becomes_true, check_all_or_nothing, check_concurrent, read_file, run_command,
+  start_command, write_file,
 }
 import sim
 import ./made_up { row }
@@ -76,6 +76,40 @@ test "verify skips a byte-order mark, but only at the start" with scenarios {
   with_tool(() => {
     expect run_command("verify -", input: "\u{feff}1 2\n\u{feff}3 4\n")
       == CommandResult { ..not_digits, stdout: "0x1 * 0x2 = 0x2\n" }
+  })
+}
+
+test "verify keeps the order and the numbers of lines in many batches" with scenarios {
+  padding = " ".repeat(each(2_000, 200_000))
+  lines = List.filled_by(600_000 / padding.size, i => "{i} 3{padding}\n4 {i}\n#\n").join("")
+  expected = CommandResult {
+    ..refusal("line {lines.count("\n") + 1}: expected two numbers"),
+    stdout: plain.verify(lines).0,
+  }
+
+  with_tool(() => {
+    write_file("long", "{lines}7\n{lines}8\n")
+    expect run_command("verify long") == expected
+  })
+}
+
+test "verify answers each line as it comes, and stops without waiting for more" with scenarios {
+  with_tool(() => {
+    process = start_command("verify -")
+    process.type_text("2 3\n4")
+    expect becomes_true(1s, () => process.stdout() == "0x2 * 0x3 = 0x6\n")
+    process.type_text(" 5\nx\n")
+    expect process.wait_for_exit(1s) == 2
+    expect process.stdout() == "0x2 * 0x3 = 0x6\n0x4 * 0x5 = 0x14\n"
+  })
+}
+
+test "verify stops if nobody reads its output" with scenarios {
+  with_tool(() => {
+    process = start_command("verify -")
+    process.close_output()
+    process.type_text("2 3\n")
+    expect process.wait_for_exit(1s) == 3
   })
 }
 

@@ -1,16 +1,43 @@
 // Verify mode, in which each line of the input has two numbers to multiply.
 import ./digits
-import ./natural
+import ./natural { Disagreement, Natural }
 
 pub table BadLine | message: Str {
   not_two_numbers | "expected two numbers"
   not_a_number    | "expected decimal digits, or hexadecimal ones after 0x"
 }
 
+pub type Problem = bad_line(BadLine) | disagreement(Disagreement)
+
+// This waits for its turn to be printed as limbs, which take half the memory that digits do.
+pub type Product { a: Natural, b: Natural, result: Natural }
+
+// What came of some lines. If there's a problem, it's in the last line that was read.
+pub data Batch { products: List<Product> = [], lines_read: Int = 0, problem: Problem? = none }
+
 const spaces = ascii_set(" \t\n\r\u{c}")
 
-// Returns the line to print, or none if there's only a comment or white space.
-pub fn product_line(line: [u8], thresholds: [Int]) -> Text? {
+pub fn run_batch(lines: [u8], thresholds: [Int]) -> Batch {
+  var batch = Batch {}
+  for line in lines.lines() {
+    batch.lines_read += 1
+    found = product_of(line, thresholds) catch e {
+      batch.problem = match e {
+        BadLine(bad) => :bad_line(bad)
+        Disagreement(disagreement) => :disagreement(disagreement)
+      }
+
+      break
+    }
+
+    if found is some(product) { batch.products.push(product) }
+  }
+
+  batch
+}
+
+// Returns none if there's only a comment or white space.
+fn product_of(line: [u8], thresholds: [Int]) -> Product? {
   (content, _) = line.cut('#')
   (a_word, after_a) = first_word(content)
   if a_word.is_empty() { return none }
@@ -19,17 +46,18 @@ pub fn product_line(line: [u8], thresholds: [Int]) -> Text? {
   if b_word.is_empty() or not first_word(after_b).0.is_empty() { fail BadLine.not_two_numbers }
   a = digits.parse(a_word) else fail BadLine.not_a_number
   b = digits.parse(b_word) else fail BadLine.not_a_number
-  product = natural.checked_product(a, b, thresholds)
+  result = natural.checked_product(a, b, thresholds)
+  Product { a, b, result }
+}
 
-  var text = ""
-  text.reserve(2 * digits.hex_digits_per_limb * (a.limbs.size + b.limbs.size + 1))
-  digits.add_hex(edit text, a)
+// `drain` is as in digits.add_hex.
+pub fn Product.add_line<E>(self, edit text: Text, drain: fn(edit Text) fails E) {
+  digits.add_hex(edit text, @a, drain)
   text.add(" * ")
-  digits.add_hex(edit text, b)
+  digits.add_hex(edit text, @b, drain)
   text.add(" = ")
-  digits.add_hex(edit text, product)
+  digits.add_hex(edit text, @result, drain)
   text.add("\n")
-  text
 }
 
 // Returns the word, which is empty if there's none, and what follows it. On long words this is much
