@@ -125,10 +125,15 @@ fn run_merge(reports: [cli.File], options: Merge) {
   save_and_print(all_runs, options.save?.path())
 }
 
-type Input { reader: io.Reader, cutter: batches.Cutter }
+type Input { reader: io.Reader, cutter: batches.Cutter, long_batch: List<u8>? = none }
 
+// Returns none at the end of the input, and at a long batch, which it sets aside.
 fn Input.next_batch(edit self) -> List<u8>? {
-  @cutter.next(() => @reader.next()) catch e { fail Failure.bad_input("{e}") }
+  found = @cutter.next(() => @reader.next()) catch e { fail Failure.bad_input("{e}") }
+  lines = try found
+  if not verify.is_long(lines) { return lines }
+  @long_batch = lines
+  none
 }
 
 // Output is written once there's this much, and at the end of each batch.
@@ -159,14 +164,20 @@ fn print_batch(edit line_number: Int, take batch: Batch) {
 fn run_verify(file: cli.FileOrDash, options: Verify) {
   thresholds = options.thresholds.list()
   reader = io.reader_or_stdin(file.path()) catch e { fail Failure.bad_input("{e}") }
-  _ = cores.fold_stream(
-    Input { reader, cutter: batches.Cutter() },
-    Input.next_batch,
-    :in_order,
-    0,
-    lines => verify.run_batch(lines, thresholds),
-    print_batch,
-  )
+  var input = Input { reader, cutter: batches.Cutter() }, line_number = 0
+  loop {
+    (line_number, input) = cores.fold_stream(
+      input,
+      Input.next_batch,
+      :in_order,
+      line_number,
+      lines => verify.run_batch(lines, thresholds),
+      print_batch,
+    )
+
+    long_batch = input.long_batch.take() else return
+    print_batch(edit line_number, verify.run_batch(long_batch, thresholds))
+  }
 }
 
 fn run(command: Command) {

@@ -1,6 +1,7 @@
 // Verify mode, in which each line of the input has two numbers to multiply.
 import ./digits
 import ./natural { Disagreement, Natural }
+import ./shared_work
 
 pub table BadLine | message: Str {
   not_two_numbers | "expected two numbers"
@@ -15,13 +16,20 @@ pub type Product { a: Natural, b: Natural, result: Natural }
 // What came of some lines. If there's a problem, it's in the last line that was read.
 pub data Batch { products: List<Product> = [], lines_read: Int = 0, problem: Problem? = none }
 
+// Shorter operands than these, taken together, aren't worth waking other cores for.
+const min_shared_size = 512
+
 const spaces = ascii_set(" \t\n\r\u{c}")
+
+// A batch that's this long has a line of some 3,000 limbs or more, on which the other cores would
+// have to wait. So it's best run by itself, with all of them sharing its work.
+pub fn is_long(lines: [u8]) -> Bool { lines.size > 160 * 1024 }
 
 pub fn run_batch(lines: [u8], thresholds: [Int]) -> Batch {
   var batch = Batch {}
   for line in lines.lines() {
     batch.lines_read += 1
-    found = product_of(line, thresholds) catch e {
+    found = product_of(line, thresholds, is_long(lines)) catch e {
       batch.problem = match e {
         BadLine(bad) => :bad_line(bad)
         Disagreement(disagreement) => :disagreement(disagreement)
@@ -37,7 +45,7 @@ pub fn run_batch(lines: [u8], thresholds: [Int]) -> Batch {
 }
 
 // Returns none if there's only a comment or white space.
-fn product_of(line: [u8], thresholds: [Int]) -> Product? {
+fn product_of(line: [u8], thresholds: [Int], is_shared: Bool) -> Product? {
   (content, _) = line.cut('#')
   (a_word, after_a) = first_word(content)
   if a_word.is_empty() { return none }
@@ -46,7 +54,12 @@ fn product_of(line: [u8], thresholds: [Int]) -> Product? {
   if b_word.is_empty() or not first_word(after_b).0.is_empty() { fail BadLine.not_two_numbers }
   a = digits.parse(a_word) else fail BadLine.not_a_number
   b = digits.parse(b_word) else fail BadLine.not_a_number
-  result = natural.checked_product(a, b, thresholds)
+  result = if is_shared and a.limbs.size + b.limbs.size >= min_shared_size {
+    shared_work.checked_product(a, b, thresholds)
+  } else {
+    natural.checked_product(a, b, thresholds)
+  }
+
   Product { a, b, result }
 }
 
