@@ -1,6 +1,6 @@
 // The limb counts that the user asks for, as sizes or as thresholds.
 
-// Scratch space has four limbs for each of an operand's, and a list holds at most 2^48.
+// Scratch space has up to four limbs for each of an operand's, and a list holds at most 2^48.
 pub type Count = Int where 1 <= it <= 1 << 46
 
 data Span { first: Count, last: Count, step: Count } where first <= last

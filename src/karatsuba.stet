@@ -22,8 +22,12 @@ const max_fixed_size = 32
 pub fn recurses(size: Int, threshold: Int) -> Bool { size >= max(threshold, lowest_threshold) }
 
 // The limbs of scratch space that are enough at any threshold. A level keeps two halves, and passes
-// the rest down. The worst case is 3 limbs, whose larger half is 2.
-pub fn scratch_size(a_size: Size, b_size: Size) -> Int { 4 * max(a_size, b_size) }
+// the rest down. That comes to twice the size, plus what's lost by rounding each half up. The worst
+// case is 3 limbs, whose larger half is 2.
+pub fn scratch_size(a_size: Size, b_size: Size) -> Int {
+  size = max(a_size, b_size)
+  min(4 * size, 2 * size + size / 8 + 128)
+}
 
 // Overwrites `product` with a * b.
 pub fn multiply(edit product: [u64], a: [u64], b: [u64], threshold: Int, edit scratch: [u64]) {
@@ -58,7 +62,7 @@ fn split_longer(
   edit scratch: [u64],
 ) {
   require product.size == a.size + b.size, b.size <= half < a.size <= 2 * half
-  require scratch.size >= 6 * half
+  require scratch.size >= 2 * half + scratch_size(half, half)
   decreases (a.size, 0)
   tested claim value(product) == value(a) * value(b)
 
@@ -87,7 +91,7 @@ fn split_both(
   edit scratch: [u64],
 ) {
   require product.size == a.size + b.size, half < b.size <= a.size <= 2 * half
-  require product.size >= 3 * half, scratch.size >= 6 * half
+  require product.size >= 3 * half, scratch.size >= 2 * half + scratch_size(half, half)
   decreases (a.size, 0)
   tested claim value(product) == value(a) * value(b)
 

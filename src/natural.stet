@@ -56,7 +56,10 @@ pub data Disagreement { method: Method, a_size: Size, b_size: Size }
 pub fn checked_product(a: Natural, b: Natural, thresholds: [Int]) -> Natural {
   claim if succeeds { value(result.limbs) == value(a.limbs) * value(b.limbs) }
 
-  agreed_product(a, b, thresholds, method => a.times(b, method))
+  var scratch = List.filled(karatsuba.scratch_size(a.limbs.size, b.limbs.size), u64(0))
+  agreed_product(a, b, thresholds, (method, edit product) => {
+    method.multiply(edit product, a.limbs, b.limbs, edit scratch)
+  })
 }
 
 // This takes the multiplication as a parameter so that a test can supply a faulty one.
@@ -64,14 +67,21 @@ fn agreed_product(
   a: Natural,
   b: Natural,
   thresholds: [Int],
-  product_by: fn(Method) -> Natural,
+  multiply: fn(Method, edit [u64]),
 ) -> Natural {
-  expected = product_by(:schoolbook)
+  size = a.limbs.size + b.limbs.size
+  var expected = List.filled(size, u64(0)), product = List.filled(size, u64(0))
+  multiply(:schoolbook, edit expected)
   for method in all_methods(thresholds) {
-    if method != :schoolbook and product_by(method) != expected {
+    if method == :schoolbook { continue }
+
+    // A method that skipped a limb mustn't pass on the strength of the one before it.
+    product.fill(0)
+    multiply(method, edit product)
+    if product != expected {
       fail Disagreement { method, a_size: a.limbs.size, b_size: b.limbs.size }
     }
   }
 
-  expected
+  Natural(expected)
 }

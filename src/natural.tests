@@ -26,9 +26,7 @@ test "every method agrees with the library's big integers" (
 test "a method that goes wrong is named" {
   faulty = each(Method.karatsuba, :hybrid(4), :hybrid(8))
   (a, b) = (Natural([1, 2]), Natural([3]))
-  expect agreed_product(a, b, [4, 8], method => if method == faulty {
-    a
-  } else {
-    a.times(b, method)
+  expect agreed_product(a, b, [4, 8], (method, edit product) => {
+    if method != faulty { product.copy_from([3, 6, 0]) }
   }) fails Disagreement { method: faulty, a_size: 2, b_size: 1 }
 }
