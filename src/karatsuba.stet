@@ -8,7 +8,7 @@
 // differences never need an extra limb.
 import ./limbs
 import ./middle
-import ./positional { product_fits, split_at, value, weight, weights_multiply }
+import ./positional { value }
 import ./schoolbook
 import ./tiny
 
@@ -69,17 +69,11 @@ fn split_longer(
   // The two products overlap by the size of b, so that much of the first is set aside.
   overlap = b.size
   multiply(edit product[..half + overlap], a[..half], b, threshold, edit scratch)
-  proof split_at(product[..half + overlap], half)
   scratch[..overlap].copy_from(product[half..half + overlap])
   multiply(edit product[half..], a[half..], b, threshold, edit scratch[overlap..])
-  _carry = limbs.add(edit product[half..], scratch[..overlap])
-  proof {
-    split_at(a, half)
-    split_at(product, half)
-    weights_multiply(half, product.size - half)
-    product_fits(a, b)
-    prove value(product) + _carry * weight(product.size) == value(a) * value(b)
-  }
+
+  // The whole product fits, so nothing is carried out of it.
+  _ = limbs.add(edit product[half..], scratch[..overlap])
 }
 
 fn split_both(

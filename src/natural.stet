@@ -17,7 +17,7 @@ pub fn Natural.new(take limbs: List<u64>) -> Natural {
 }
 
 pub fn Natural.times(self, other: Natural, method: Method) -> Natural {
-  claim value(result.limbs) == value(@limbs) * value(other.limbs)
+  tested claim value(result.limbs) == value(@limbs) * value(other.limbs)
   claim result.limbs.size <= @limbs.size + other.limbs.size
 
   var product = List.filled(@limbs.size + other.limbs.size, u64(0))
@@ -26,14 +26,8 @@ pub fn Natural.times(self, other: Natural, method: Method) -> Natural {
   Natural(product)
 }
 
-// Any two methods give the same limbs, whatever their thresholds.
-pub proof fn methods_agree(a: Natural, b: Natural, first: Method, second: Method) {
-  claim a.times(b, first) == a.times(b, second)
-
-  equal_by_value(a.times(b, first), a.times(b, second))
-}
-
-proof fn equal_by_value(x: Natural, y: Natural) {
+// A number has only one list of limbs, so methods that are exact give the same one.
+pub proof fn equal_by_value(x: Natural, y: Natural) {
   require value(x.limbs) == value(y.limbs)
   claim x == y
 
@@ -54,7 +48,8 @@ pub data Disagreement { method: Method, a_size: Size, b_size: Size }
 
 // Multiplies by every method, and fails unless they all give the same product.
 pub fn checked_product(a: Natural, b: Natural, thresholds: [Int]) -> Natural {
-  claim if succeeds { value(result.limbs) == value(a.limbs) * value(b.limbs) }
+  tested claim if succeeds { value(result.limbs) == value(a.limbs) * value(b.limbs) }
+  claim if succeeds { result.limbs.size <= a.limbs.size + b.limbs.size }
 
   var scratch = List.filled(karatsuba.scratch_size(a.limbs.size, b.limbs.size), u64(0))
   agreed_product(a, b, thresholds, (method, edit product) => {

@@ -23,6 +23,16 @@ test "every method agrees with the library's big integers" (
   expect checked_product(Natural(a), Natural(b), thresholds).limbs == expected.limbs
 }
 
+test "any two methods give the same limbs" (
+  a_picks: List<Limb>,
+  b_picks: List<Limb>,
+  first: Method,
+  second: Method,
+) {
+  (a, b) = (Natural(limbs_of(a_picks)), Natural(limbs_of(b_picks)))
+  expect a.times(b, first) == a.times(b, second)
+}
+
 test "a method that goes wrong is named" {
   faulty = each(Method.karatsuba, :hybrid(4), :hybrid(8))
   (a, b) = (Natural([1, 2]), Natural([3]))

@@ -12,6 +12,7 @@ const schoolbook_parts = 8
 // Does what natural.checked_product does.
 pub fn checked_product(a: Natural, b: Natural, thresholds: [Int]) -> Natural {
   tested claim if succeeds { value(result.limbs) == value(a.limbs) * value(b.limbs) }
+  claim if succeeds { result.limbs.size <= a.limbs.size + b.limbs.size }
 
   agreed_product(a, b, thresholds, method => a.times(b, method))
 }

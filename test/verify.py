@@ -19,6 +19,7 @@ def operand(size):
 
 
 sizes = [(a, b) for a in range(50) for b in range(50)]
+sizes += [(size, size) for size in range(2, 140) for _ in range(8)]
 sizes += [(rng.randrange(1000), rng.randrange(1000)) for _ in range(100)]
 sizes += [(10_000, 10_000), (10_000, 5_001), (3, 10_000)]
 pairs = [(operand(a), operand(b)) for a, b in sizes]
