@@ -1,6 +1,6 @@
 // Arithmetic on slices of 64-bit limbs. A slice has its lowest limb first, and may end in zeros.
 import u128 { U128 }
-import ./positional { one_more_limb, split_at, value, weight, weights_multiply }
+import ./positional { split_at, value, weight, weights_multiply }
 
 // Returns a * b + carry. That's always below 2^128, so the sum never wraps.
 inline fn multiply_add(a: u64, b: u64, carry: u64) -> U128 {
@@ -21,7 +21,6 @@ pub inline fn scale(edit number: [u64], factor: u64, addend: u64) -> u64 {
     wide = multiply_add(number[i], factor, carry)
     number[i] = wide.low
     carry = wide.high
-    proof { one_more_limb(old number, i) }
   }
 
   carry
@@ -65,7 +64,6 @@ inline fn add_limb(edit sum: [u64], limb: u64) -> u64 {
     (total, overflows) = add_with_carry(sum[i], carry, false)
     sum[i] = total
     carry = u64(overflows)
-    proof { one_more_limb(old sum, i) }
   }
 
   carry
