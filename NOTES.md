@@ -31,3 +31,5 @@
   If the save fails, the report is still printed.
 - Noisy sizes, a missing answer and a slower build all exit with 0.
 - `verify` stops at the first bad line, after printing the products of the lines before it.
+- `verify` prints a line's product without waiting for more input. It may read and multiply lines
+  beyond a bad one, but prints none of them.

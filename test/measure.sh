@@ -1,6 +1,6 @@
 #!/bin/sh
 # Measures, saves, merges and compares on a real clock. The machine may be busy, so this only relies
-# on wide gaps: recursion is about 6 times as slow at 2 limbs, and 6 times as fast at 2,048.
+# on wide gaps: recursion is nearly twice as slow at 2 limbs, and 5 times as fast at 2,048.
 set -eu
 
 expect_line() {
