@@ -1,6 +1,6 @@
 // Arithmetic on slices of 64-bit limbs. A slice has its lowest limb first, and may end in zeros.
 import u128 { U128 }
-import ./positional { split_at, value, weight, weights_multiply }
+import ./positional { one_more_limb, split_at, value, weight, weights_multiply }
 
 // Returns a * b + carry. That's always below 2^128, so the sum never wraps.
 inline fn multiply_add(a: u64, b: u64, carry: u64) -> U128 {
@@ -100,7 +100,7 @@ inline fn add_same_size(edit sum: [u64], addend: [u64]) -> Bool {
 
 // Adds an amount that may be negative to `sum`, which wraps around.
 pub inline fn add_small(edit sum: [u64], amount: Int) {
-  tested claim (value(sum) - value(old sum) - amount) % weight(sum.size) == 0
+  claim (value(sum) - value(old sum) - amount) % weight(sum.size) == 0
 
   if sum.is_empty() { return }
   limb = sum[0] +% u64.wrap(amount)
@@ -109,14 +109,34 @@ pub inline fn add_small(edit sum: [u64], amount: Int) {
 
   // This is rare if the amount is small.
   if carry != 0 { ripple(edit sum[1..], is_borrow: carry < 0) }
+  proof {
+    split_at(old sum, 1)
+    split_at(sum, 1)
+    weights_multiply(1, sum.size - 1)
+    change = value(sum) - value(old sum) - amount
+    prove change == 0 or change == -carry * weight(sum.size)
+  }
 }
 
 // Adds 1 or -1 to `sum`, which wraps around.
 fn ripple(edit sum: [u64], is_borrow: Bool) {
+  spec one = if is_borrow { -1 } else { 1 }
+  claim value(sum) == value(old sum) + one
+    or value(sum) == value(old sum) + one - one * weight(sum.size)
+
   (step, wrapped) = if is_borrow { (u64.max_value(), u64.max_value()) } else { (u64(1), u64(0)) }
-  for edit limb in sum {
+  for i, edit limb in sum {
+    invariant value(sum[..i]) + one * weight(i) == value((old sum)[..i]) + one
+
     limb = limb +% step
-    if limb != wrapped { return }
+    if limb != wrapped {
+      proof {
+        split_at(sum, i + 1)
+        split_at(old sum, i + 1)
+      }
+
+      return
+    }
   }
 }
 
@@ -142,8 +162,12 @@ inline fn subtract(edit difference: [u64], a: [u64], b: [u64]) -> Bool {
 }
 
 fn negate(edit number: [u64]) {
+  claim if value(old number) > 0 { value(number) == weight(number.size) - value(old number) }
+
   var borrow = false
   for i in 0..number.size {
+    invariant value(number[..i]) - Int(borrow) * weight(i) == -value((old number)[..i])
+
     (number[i], borrow) = subtract_with_borrow(0, number[i], borrow)
   }
 }
@@ -152,7 +176,7 @@ fn negate(edit number: [u64]) {
 // low - high is negative.
 pub inline fn set_distance(edit distance: [u64], number: [u64]) -> Bool {
   require distance.size < number.size <= 2 * distance.size
-  tested claim value(distance) * (if result { -1 } else { 1 })
+  claim value(distance) * (if result { -1 } else { 1 })
     == value(number[..distance.size]) - value(number[distance.size..])
 
   // The top limbs nearly always tell which half is larger, and that picks the order without a
@@ -167,7 +191,16 @@ pub inline fn set_distance(edit distance: [u64], number: [u64]) -> Bool {
     borrow = subtract(edit distance, number[..half], number[half..])
   }
 
+  spec difference = value(number[..half]) - value(number[half..])
+  prove value(distance) - Int(borrow) * weight(half)
+    == if is_swapped { -difference } else { difference }
+  prove if is_swapped { difference < 0 } by {
+    one_more_limb(number[..half], half - 1)
+    one_more_limb(number[half..], half - 1)
+  }
+
   if borrow {
+    prove value(distance) > 0
     negate(edit distance)
     return true
   }
@@ -178,6 +211,7 @@ pub inline fn set_distance(edit distance: [u64], number: [u64]) -> Bool {
 // The first n limbs, in an array that can stay in registers.
 pub inline fn load<n>(from: [u64]) -> [u64; n] {
   require from.size >= n
+  claim result == from[..n]
 
   var first = [u64(0); n]
   for i in 0..n { first[i] = from[i] }
