@@ -65,3 +65,18 @@ pub proof fn same_value_same_limbs(a: [u64], b: [u64]) {
     same_value_same_limbs(a[..top], b[..top])
   }
 }
+
+// Flipping all of a number's bits takes it from the largest number of that size.
+pub proof fn flipped_value(limbs: [u64], flipped: [u64], mask: u64) {
+  require mask == 0 or mask == u64.max_value(), flipped.size == limbs.size
+  require every i in 0..limbs.size { flipped[i] == limbs[i] ^ mask }
+  claim value(flipped)
+    == if mask == 0 { value(limbs) } else { weight(limbs.size) - 1 - value(limbs) }
+
+  if limbs.size > 0 {
+    top = limbs.size - 1
+    flipped_value(limbs[..top], flipped[..top], mask)
+    prove flipped[top] == if mask == 0 { limbs[top] } else { u64.max_value() - limbs[top] }
+    one_more_limb(limbs, top)
+  }
+}
