@@ -80,3 +80,25 @@ pub proof fn flipped_value(limbs: [u64], flipped: [u64], mask: u64) {
     one_more_limb(limbs, top)
   }
 }
+
+// A number that wrapped around is still exact if the true one fits.
+pub proof fn no_wrap(stored: Int, exact: Int, limit: Int) {
+  require 0 <= stored < limit, 0 <= exact < limit, (stored - exact) % limit == 0
+  claim stored == exact
+
+  prove stored == exact + (stored - exact) / limit * limit
+}
+
+// Karatsuba's identity, for operands that are split at limb `half`.
+pub proof fn three_products(a: [u64], b: [u64], half: Int) {
+  require 0 <= half <= min(a.size, b.size)
+
+  spec low = value(a[..half]) * value(b[..half])
+  spec high = value(a[half..]) * value(b[half..])
+  spec cross = (value(a[..half]) - value(a[half..])) * (value(b[..half]) - value(b[half..]))
+  claim value(a) * value(b) == low + (low + high - cross) * weight(half) + high * weight(2 * half)
+
+  split_at(a, half)
+  split_at(b, half)
+  weights_multiply(half, half)
+}
