@@ -8,7 +8,7 @@
 // differences never need an extra limb.
 import ./limbs
 import ./middle
-import ./positional { value }
+import ./positional { product_fits, split_at, three_products, value, weight, weights_multiply }
 import ./schoolbook
 import ./tiny
 
@@ -33,7 +33,7 @@ pub fn scratch_size(a_size: Size, b_size: Size) -> Int {
 pub fn multiply(edit product: [u64], a: [u64], b: [u64], threshold: Int, edit scratch: [u64]) {
   require product.size == a.size + b.size, scratch.size >= scratch_size(a.size, b.size)
   decreases (max(a.size, b.size), 1)
-  tested claim value(product) == value(a) * value(b)
+  claim value(product) == value(a) * value(b)
   claim never allocates
   claim never frees
   claim never panics except ["deep recursion"]
@@ -64,16 +64,24 @@ fn split_longer(
   require product.size == a.size + b.size, b.size <= half < a.size <= 2 * half
   require scratch.size >= 2 * half + scratch_size(half, half)
   decreases (a.size, 0)
-  tested claim value(product) == value(a) * value(b)
+  claim value(product) == value(a) * value(b)
 
   // The two products overlap by the size of b, so that much of the first is set aside.
   overlap = b.size
   multiply(edit product[..half + overlap], a[..half], b, threshold, edit scratch)
+  proof split_at(product[..half + overlap], half)
   scratch[..overlap].copy_from(product[half..half + overlap])
   multiply(edit product[half..], a[half..], b, threshold, edit scratch[overlap..])
 
   // The whole product fits, so nothing is carried out of it.
-  _ = limbs.add(edit product[half..], scratch[..overlap])
+  _carry = limbs.add(edit product[half..], scratch[..overlap])
+  proof {
+    split_at(a, half)
+    split_at(product, half)
+    weights_multiply(half, product.size - half)
+    product_fits(a, b)
+    prove value(product) + _carry * weight(product.size) == value(a) * value(b)
+  }
 }
 
 fn split_both(
@@ -87,7 +95,7 @@ fn split_both(
   require product.size == a.size + b.size, half < b.size <= a.size <= 2 * half
   require product.size >= 3 * half, scratch.size >= 2 * half + scratch_size(half, half)
   decreases (a.size, 0)
-  tested claim value(product) == value(a) * value(b)
+  claim value(product) == value(a) * value(b)
 
   // The differences are kept in `product`, which isn't needed until they've been multiplied.
   whole = 2 * half
@@ -101,14 +109,46 @@ fn split_both(
   )
   multiply(edit product[..whole], a[..half], b[..half], threshold, edit scratch[whole..])
   multiply(edit product[whole..], a[half..], b[half..], threshold, edit scratch[whole..])
+  proof middle_completes(product, scratch[..whole], a, b, half, is_negative)
   middle.add<4>(edit product, scratch[..whole], half, is_negative)
 }
 
 // Writes |a0 - a1| and then |b0 - b1|, and returns whether their signs differ.
 inline fn set_distances(edit distances: [u64], a: [u64], b: [u64], half: Size) -> Bool {
   require distances.size == 2 * half, half < a.size <= 2 * half, half < b.size <= 2 * half
+  claim is_cross(value(distances[..half]) * value(distances[half..]), result, a, b, half)
 
   limbs.set_distance(edit distances[..half], a) != limbs.set_distance(edit distances[half..], b)
+}
+
+// Whether (a0 - a1)(b0 - b1) has this size and sign.
+spec fn is_cross(size: Int, is_negative: Bool, a: [u64], b: [u64], half: Int) -> Bool {
+  require 0 <= half <= min(a.size, b.size)
+
+  (if is_negative { -size } else { size })
+    == (value(a[..half]) - value(a[half..])) * (value(b[..half]) - value(b[half..]))
+}
+
+// With the three smaller products in place, all that's missing is the middle term.
+proof fn middle_completes(
+  product: [u64],
+  cross: [u64],
+  a: [u64],
+  b: [u64],
+  half: Int,
+  is_negative: Bool,
+) {
+  require 0 <= half <= min(a.size, b.size), product.size == a.size + b.size
+  require value(product[..2 * half]) == value(a[..half]) * value(b[..half])
+  require value(product[2 * half..]) == value(a[half..]) * value(b[half..])
+  require is_cross(value(cross), is_negative, a, b, half)
+  claim value(product) + middle.term(product, cross, half, is_negative) * weight(half)
+    == value(a) * value(b)
+  claim 0 <= value(a) * value(b) < weight(product.size)
+
+  split_at(product, 2 * half)
+  three_products(a, b, half)
+  product_fits(a, b)
 }
 
 // Finds the code for the operands' size, which is from `low` to `high`, by a binary search.
@@ -121,6 +161,7 @@ fn split_by_size<low, high>(
 ) {
   require low <= a.size <= high, b.size == a.size
   require product.size == 2 * a.size, scratch.size >= 4 * a.size
+  claim value(product) == value(a) * value(b)
 
   if low == high {
     split_fixed<low>(edit product, a, b, threshold, edit scratch)
@@ -140,6 +181,7 @@ inline fn multiply_fixed<n>(
   edit scratch: [u64],
 ) {
   require a.size == n, b.size == n, product.size == 2 * n, scratch.size >= 4 * n
+  claim value(product) == value(a) * value(b)
 
   if n == 1 {
     schoolbook.multiply_fixed<1>(edit product, a, b)
@@ -158,6 +200,7 @@ inline fn split_fixed<n>(
   edit scratch: [u64],
 ) {
   require a.size == n, b.size == n, product.size == 2 * n, scratch.size >= 4 * n
+  claim value(product) == value(a) * value(b)
 
   if n <= tiny.max_size {
     if threshold <= lowest_threshold {
@@ -178,6 +221,7 @@ fn split_both_fixed<n, half>(
   edit scratch: [u64],
 ) {
   require a.size == n, b.size == n, product.size == 2 * n, scratch.size >= 4 * n
+  claim value(product) == value(a) * value(b)
 
   whole = 2 * half
   is_negative = set_distances(edit product[..whole], a[..n], b[..n], half)
@@ -202,5 +246,7 @@ fn split_both_fixed<n, half>(
     threshold,
     edit scratch[whole..],
   )
+  proof middle_completes(product[..2 * n], scratch[..whole], a, b, half, is_negative)
   middle.add<min(half, 6)>(edit product[..2 * n], scratch[..whole], half, is_negative)
+  prove value(product[..2 * n]) == value(a) * value(b)
 }

@@ -23,7 +23,7 @@ pub fn Method.label(self) -> Text {
 // Overwrites `product` with a * b.
 pub fn Method.multiply(self, edit product: [u64], a: [u64], b: [u64], edit scratch: [u64]) {
   require product.size == a.size + b.size, scratch.size >= karatsuba.scratch_size(a.size, b.size)
-  tested claim value(product) == value(a) * value(b)
+  claim value(product) == value(a) * value(b)
   claim never allocates
   claim never frees
   claim never panics except ["deep recursion"]

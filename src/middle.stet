@@ -10,7 +10,9 @@
 part proofs/middle
 
 import ./limbs { add_with_carry, subtract_with_borrow }
-import ./positional { flipped_value, split_at, value, weight, weights_multiply, zeros_are_zero }
+import ./positional {
+  flipped_value, no_wrap, split_at, value, weight, weights_multiply, zeros_are_zero,
+}
 
 // What each of the five sums carries, or borrows, from one block to the next.
 data Carries { shared: Bool = false, q0: Bool = false, q3: Bool = false, c0: Bool, c1: Bool }
@@ -20,6 +22,7 @@ pub inline fn add<block>(edit product: [u64], cross: [u64], half: Size, is_negat
   require cross.size == 2 * half, 3 * half <= product.size <= 4 * half
   spec total = value(old product) + term(old product, cross, half, is_negative) * weight(half)
   claim (value(product) - total) % weight(product.size) == 0
+  claim if 0 <= total < weight(product.size) { value(product) == total }
 
   // The sign is a coin toss, so a branch on it would be slow. To add a limb in place of subtracting
   // it, its bits are flipped, and its sum starts with a borrow.
@@ -65,11 +68,14 @@ pub inline fn add<block>(edit product: [u64], cross: [u64], half: Size, is_negat
     lost = wraps(summed, between, 2 * half, low) + wraps(between, product, 3 * half, high)
     prove value(product) == total + lost * weight(product.size)
     multiple_divides(lost, weight(product.size))
+    if 0 <= total < weight(product.size) { no_wrap(value(product), total, weight(product.size)) }
   }
 }
 
 // a0 b0 + a1 b1 - (a0 - a1)(b0 - b1), given the size and the sign of that last product.
 pub spec fn term(product: [u64], cross: [u64], half: Int, is_negative: Bool) -> Int {
+  opaque
+
   require 0 <= 2 * half <= product.size
 
   ends = value(product[..2 * half]) + value(product[2 * half..])

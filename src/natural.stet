@@ -17,13 +17,20 @@ pub fn Natural.new(take limbs: List<u64>) -> Natural {
 }
 
 pub fn Natural.times(self, other: Natural, method: Method) -> Natural {
-  tested claim value(result.limbs) == value(@limbs) * value(other.limbs)
+  claim value(result.limbs) == value(@limbs) * value(other.limbs)
   claim result.limbs.size <= @limbs.size + other.limbs.size
 
   var product = List.filled(@limbs.size + other.limbs.size, u64(0))
   var scratch = List.filled(karatsuba.scratch_size(@limbs.size, other.limbs.size), u64(0))
   method.multiply(edit product, @limbs, other.limbs, edit scratch)
   Natural(product)
+}
+
+// Any two methods give the same limbs, whatever their thresholds.
+pub proof fn methods_agree(a: Natural, b: Natural, first: Method, second: Method) {
+  claim a.times(b, first) == a.times(b, second)
+
+  equal_by_value(a.times(b, first), a.times(b, second))
 }
 
 // A number has only one list of limbs, so methods that are exact give the same one.
@@ -48,7 +55,9 @@ pub data Disagreement { method: Method, a_size: Size, b_size: Size }
 
 // Multiplies by every method, and fails unless they all give the same product.
 pub fn checked_product(a: Natural, b: Natural, thresholds: [Int]) -> Natural {
-  tested claim if succeeds { value(result.limbs) == value(a.limbs) * value(b.limbs) }
+  // The methods do agree, so only a fault of the compiler or the machine can make this fail.
+  claim never fails
+  claim if succeeds { value(result.limbs) == value(a.limbs) * value(b.limbs) }
   claim if succeeds { result.limbs.size <= a.limbs.size + b.limbs.size }
 
   var scratch = List.filled(karatsuba.scratch_size(a.limbs.size, b.limbs.size), u64(0))
@@ -73,6 +82,7 @@ fn agreed_product(
     // A method that skipped a limb mustn't pass on the strength of the one before it.
     product.fill(0)
     multiply(method, edit product)
+    proof if value(product) == value(expected) { same_value_same_limbs(product, expected) }
     if product != expected {
       fail Disagreement { method, a_size: a.limbs.size, b_size: b.limbs.size }
     }
