@@ -84,6 +84,22 @@ pub inline fn add(edit sum: [u64], addend: [u64]) -> u64 {
   carry_out
 }
 
+// Adds `addend` to `sum` from limb `at`, where the total is known to fit.
+pub inline fn add_at(edit sum: [u64], at: Size, addend: [u64]) {
+  require at + addend.size <= sum.size
+  spec total = value(old sum) + value(addend) * weight(at)
+  proved require total < weight(sum.size)
+  claim value(sum) == total
+
+  _carry = add(edit sum[at..], addend)
+  proof {
+    split_at(old sum, at)
+    split_at(sum, at)
+    weights_multiply(at, sum.size - at)
+    prove value(sum) + _carry * weight(sum.size) == total
+  }
+}
+
 inline fn add_same_size(edit sum: [u64], addend: [u64]) -> Bool {
   require sum.size == addend.size
   claim value(sum) + Int(result) * weight(sum.size) == value(old sum) + value(addend)
