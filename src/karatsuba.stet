@@ -34,6 +34,17 @@ pub fn multiply(edit product: [u64], a: [u64], b: [u64], threshold: Int, edit sc
   require product.size == a.size + b.size, scratch.size >= scratch_size(a.size, b.size)
   decreases (max(a.size, b.size), 1)
   claim value(product) == value(a) * value(b)
+
+  // At every level, operands are split just where `recurses` says, which is what the report asks.
+  // The tiny products split down to single limbs, so they need a threshold that does.
+  claim before multiply(threshold: used) { used == threshold }
+  claim before schoolbook.multiply(_, x, y) { not recurses(min(x.size, y.size), threshold) }
+  claim before schoolbook.multiply_fixed(_, x, y) { not recurses(min(x.size, y.size), threshold) }
+  claim before split_longer(_, x, y) { recurses(min(x.size, y.size), threshold) }
+  claim before split_both(_, x, y) { recurses(min(x.size, y.size), threshold) }
+  claim before split_both_fixed(_, x, y) { recurses(min(x.size, y.size), threshold) }
+  claim before tiny.multiply(_, _, _) { recurses(2, threshold) }
+
   claim never allocates
   claim never frees
   claim never panics except ["deep recursion"]
@@ -185,7 +196,7 @@ inline fn multiply_fixed<n>(
 
   if n == 1 {
     schoolbook.multiply_fixed<1>(edit product, a, b)
-  } else if n >= threshold {
+  } else if recurses(n, threshold) {
     split_fixed<n>(edit product, a, b, threshold, edit scratch)
   } else {
     schoolbook.multiply_fixed<n>(edit product, a, b)
@@ -203,7 +214,7 @@ inline fn split_fixed<n>(
   claim value(product) == value(a) * value(b)
 
   if n <= tiny.max_size {
-    if threshold <= lowest_threshold {
+    if recurses(lowest_threshold, threshold) {
       tiny.multiply<n>(edit product, a, b)
       return
     }

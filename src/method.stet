@@ -20,10 +20,26 @@ pub fn Method.label(self) -> Text {
   }
 }
 
+// Whether the method is meant to split operands, given the size of the shorter one.
+pub spec fn Method.splits(self, size: Int) -> Bool {
+  match self {
+    :schoolbook => false
+    :karatsuba => size >= 2
+    :hybrid(threshold) => size >= 2 and size >= threshold
+  }
+}
+
 // Overwrites `product` with a * b.
 pub fn Method.multiply(self, edit product: [u64], a: [u64], b: [u64], edit scratch: [u64]) {
   require product.size == a.size + b.size, scratch.size >= karatsuba.scratch_size(a.size, b.size)
   claim value(product) == value(a) * value(b)
+
+  // It splits where it's meant to, and nowhere else.
+  claim before schoolbook.multiply(_, x, y) { not @splits(min(x.size, y.size)) }
+  claim before karatsuba.multiply(threshold: used) {
+    every size: Int { karatsuba.recurses(size, used) == @splits(size) }
+  }
+
   claim never allocates
   claim never frees
   claim never panics except ["deep recursion"]

@@ -19,9 +19,23 @@ pub fn multiply<n>(edit product: [u64], a: [u64], b: [u64]) {
   require 2 <= n <= max_size, a.size == n, b.size == n, product.size == 2 * n
   claim value(product) == value(a) * value(b)
 
+  // It does split down to single limbs, where schoolbook would take n * n products.
+  claim times_1.calls.size == single_products(n)
+
   if n == 2 { store(edit product, times_2(load<2>(a), load<2>(b))) }
   if n == 3 { store(edit product, times_3(load<3>(a), load<3>(b))) }
   if n == 4 { store(edit product, times_4(load<4>(a), load<4>(b))) }
+}
+
+// A split makes two products of the larger half, and one of the smaller.
+spec fn single_products(size: Int) -> Int {
+  decreases size
+
+  if size <= 1 {
+    1
+  } else {
+    2 * single_products((size + 1) / 2) + single_products(size / 2)
+  }
 }
 
 // Each size has a function of its own, since one that's inline can't call itself.
