@@ -7,7 +7,7 @@ import ./limbs
 import ./positional { split_at, value, weights_multiply, zeros_are_zero }
 
 pub const digits_per_group = 19
-const group_base: u64 = 10_000_000_000_000_000_000
+pub const group_base: u64 = 10_000_000_000_000_000_000
 
 // Beyond this many groups, it's faster to convert two halves and join them.
 const max_run_size = 48

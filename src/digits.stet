@@ -1,17 +1,40 @@
 // Converts between numbers and their digits.
+part proofs/digits
+
 import codec
 import ./decimal
 import ./natural { Natural }
+import ./positional { split_at, value }
 
 const hex_digits_per_limb = 16
 
+// The number that a word spells, if it's one.
+pub spec fn number_in(word: [u8]) -> Int? {
+  is_hex = word.size >= 2 and word[0] == '0' and word[1] is 'x' | 'X'
+  if is_hex { spelled_by(word[2..], 16) } else { spelled_by(word, 10) }
+}
+
+spec fn spelled_by(digits: [u8], radix: Int) -> Int? {
+  if digits.size > 0 and are_digits(digits, radix) { value_of_digits(digits, radix) } else { none }
+}
+
+spec fn are_digits(digits: [u8], radix: Int) -> Bool {
+  every c in digits { digit_of(c) < radix }
+}
+
 // Reads decimal digits, or hexadecimal ones after 0x.
 pub fn parse(word: [u8]) -> Natural? {
+  claim (result is none) == (number_in(word) is none)
+  claim if result is some(number) { number_in(word) == value(number.limbs) }
+
   hex = word.strip_prefix("0x") else word.strip_prefix("0X")
   if hex is some(digits) { parse_hex(digits) } else { parse_decimal(word) }
 }
 
 fn parse_hex(digits: [u8]) -> Natural? {
+  claim (result is none) == (spelled_by(digits, 16) is none)
+  claim if result is some(number) { value(number.limbs) == value_of_digits(digits, 16) }
+
   if digits.is_empty() { return none }
 
   // The highest limb has from 1 to 16 digits, and the others have all of theirs.
@@ -19,22 +42,53 @@ fn parse_hex(digits: [u8]) -> Natural? {
   highest_end = digits.size - highest * hex_digits_per_limb
   bytes = try codec.from_hex(digits[highest_end..])
   var limbs = List.filled(highest + 1, u64(0))
+  proof few_digits_fit(digits[..highest_end], 16, hex_digits_per_limb)
   limbs[highest] = try digits[..highest_end].parse_digits_u64(16)
-  for i in 0..highest { limbs[highest - 1 - i] = bytes.load_be64(8 * i) }
+  prove are_digits(digits, 16)
+  proof pairs_are_bytes(digits[highest_end..])
+  prove every j in 0..bytes.size {
+    bytes[j]
+      == digit_of(digits[highest_end + 2 * j]) * 16 + digit_of(digits[highest_end + 2 * j + 1])
+  }
+
+  for i in 0..highest {
+    invariant value(limbs[highest - i..]) == value_of_digits(digits[..highest_end + 16 * i], 16)
+
+    spec before = limbs
+    limbs[highest - 1 - i] = bytes.load_be64(8 * i)
+    proof {
+      at = highest_end + 16 * i
+      bytes_of_hex(bytes[8 * i..8 * i + 8], digits[at..at + 16])
+      load_is_big_endian(bytes, 8 * i)
+      split_digits(digits[..at + 16], at, 16)
+      prove Int(16).power(16) == 1 << 64
+      prove limbs[highest - i..] == before[highest - i..]
+      split_at(limbs[highest - 1 - i..], 1)
+    }
+  }
+
   Natural(limbs)
 }
 
 fn parse_decimal(digits: [u8]) -> Natural? {
+  claim (result is none) == (spelled_by(digits, 10) is none)
+  claim if result is some(number) { value(number.limbs) == value_of_digits(digits, 10) }
+
   if digits.is_empty() { return none }
 
   var groups = List.filled(digits.size.ceil_div(decimal.digits_per_group), u64(0))
   var end = digits.size
-  for edit group in groups {
+  for i, edit group in groups {
+    invariant end == max(digits.size - 19 * i, 0), are_digits(digits[end..], 10)
+    invariant every k in 0..i { groups[k] == group_at(digits, k) }
+
     start = max(end - decimal.digits_per_group, 0)
+    proof few_digits_fit(digits[start..end], 10, decimal.digits_per_group)
     group = try digits[start..end].parse_digits_u64(10)
     end = start
   }
 
+  proof groups_spell(groups, digits)
   Natural(decimal.to_limbs(groups))
 }
 
