@@ -4,7 +4,8 @@ part proofs/digits
 import codec
 import ./decimal
 import ./natural { Natural }
-import ./positional { split_at, value }
+import ./output { Output }
+import ./positional { split_at, value, weight }
 
 const hex_digits_per_limb = 16
 
@@ -92,18 +93,53 @@ fn parse_decimal(digits: [u8]) -> Natural? {
   Natural(decimal.to_limbs(groups))
 }
 
-// Lowercase, after 0x, and with no leading zeros. It calls `drain` after each kilobyte or less,
-// which may empty `text`, so that a long number needn't be held whole.
-pub fn add_hex<E>(edit text: Text, number: Natural, drain: fn(edit Text) fails E) {
-  text.add("0x{(number.limbs.last() else 0).hex(1)}")
-  drain(edit text)
+// Lowercase, after 0x, and with no leading zeros.
+pub spec fn hex_text(n: Int) -> [u8] { "0x" + hex_digits(n) }
+
+spec fn hex_digits(n: Int) -> [u8] {
+  decreases n
+
+  last = ["0123456789abcdef"[n.floor_mod(16)]]
+  if n < 16 { last } else { hex_digits(n / 16) + last }
+}
+
+// It adds a kilobyte or less at a time, and passes `write` what has to be written meanwhile.
+pub fn add_hex<E>(edit output: Output, number: Natural, write: fn(Str) fails E) {
+  spec start = (old output).contents()
+  claim if succeeds { output.contents() == start + hex_text(value(number.limbs)) }
+
+  top = (number.limbs.last() else 0).hex(1)
+  output.add("0x")
+  output.add(top)
+  output.flush_if_full(write)
+  proof one_spelling(top.bytes)
+  prove if number.limbs.size > 0 {
+    value(number.limbs[number.limbs.size - 1..]) == number.limbs[number.limbs.size - 1]
+  }
 
   var bytes = [u8(0); 512], end = number.limbs.size - 1
   while end > 0 {
+    invariant end < number.limbs.size, if end >= 0 { value(number.limbs[end..]) > 0 }
+    invariant output.contents() == start + hex_text(value(number.limbs[max(end, 0)..]))
+
     count = min(end, bytes.size / 8)
-    for i in 0..count { bytes.store_be64(8 * i, number.limbs[end - 1 - i]) }
-    codec.add_hex(edit text, bytes[..8 * count])
-    drain(edit text)
+    for i in 0..count {
+      invariant big_endian(bytes[..8 * i]) == value(number.limbs[end - i..end])
+
+      spec before = bytes
+      bytes.store_be64(8 * i, number.limbs[end - 1 - i])
+      proof {
+        load_is_big_endian(bytes, 8 * i)
+        prove bytes[..8 * i + 8] == before[..8 * i] + bytes[8 * i..8 * i + 8]
+        big_endian_join(before[..8 * i], bytes[8 * i..8 * i + 8])
+        prove pow256(8) == 1 << 64
+        split_at(number.limbs[end - 1 - i..end], 1)
+      }
+    }
+
+    output.add_hex(bytes[..8 * count])
+    output.flush_if_full(write)
+    proof more_limbs_follow(number.limbs[end - count..], count, bytes[..8 * count])
     end -= count
   }
 }

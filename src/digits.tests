@@ -3,8 +3,9 @@ import ./plain
 import ./samples { Limb, any_word, limbs_of }
 
 fn hex(number: Natural) -> Text {
-  var text = ""
-  add_hex(edit text, number, (edit _) => {})
+  var text = "", output = Output()
+  add_hex(edit output, number, piece => text.add(piece))
+  output.flush(piece => text.add(piece))
   text
 }
 

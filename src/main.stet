@@ -10,6 +10,7 @@ import ./contest
 import ./counts { Counts }
 import ./measure
 import ./natural { Disagreement }
+import ./output { Output }
 import ./report
 import ./runs { Run }
 import ./saved
@@ -136,22 +137,10 @@ fn Input.next_batch(edit self) -> List<u8>? {
   none
 }
 
-// Output is written once there's this much, and at the end of each batch.
-const output_bytes = 60 * 1024
-
 fn print_batch(edit line_number: Int, take batch: Batch) {
-  var text = ""
-  text.reserve(output_bytes + 4096)
-  for product in batch.products {
-    product.add_line(edit text, (edit so_far) => {
-      if so_far.size >= output_bytes {
-        print(so_far)
-        so_far.clear()
-      }
-    })
-  }
-
-  if not text.is_empty() { print(text) }
+  var output = Output()
+  for product in batch.products { product.add_line(edit output, print) }
+  output.flush(print)
   line_number += batch.lines_read
   match batch.problem {
     some(:bad_line(bad)) => fail Failure.bad_input("line {line_number}: {bad.message}")

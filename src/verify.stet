@@ -1,6 +1,8 @@
 // Verify mode, in which each line of the input has two numbers to multiply.
-import ./digits
+import ./digits { hex_text, number_in }
 import ./natural { Disagreement, Natural }
+import ./output { Output }
+import ./positional { value }
 import ./shared_work
 
 pub table BadLine | message: Str {
@@ -12,6 +14,7 @@ pub type Problem = bad_line(BadLine) | disagreement(Disagreement)
 
 // This waits for its turn to be printed as limbs, which take half the memory that digits do.
 pub type Product { a: Natural, b: Natural, result: Natural }
+  claim value(@result.limbs) == value(@a.limbs) * value(@b.limbs)
 
 // What came of some lines. If there's a problem, it's in the last line that was read.
 pub data Batch { products: List<Product> = [], lines_read: Int = 0, problem: Problem? = none }
@@ -52,25 +55,47 @@ fn product_of(line: [u8], thresholds: [Int], is_shared: Bool) -> Product? {
 
   (b_word, after_b) = first_word(after_a)
   if b_word.is_empty() or not first_word(after_b).0.is_empty() { fail BadLine.not_two_numbers }
+  product_of_words(a_word, b_word, thresholds, is_shared)
+}
+
+fn product_of_words(a_word: [u8], b_word: [u8], thresholds: [Int], is_shared: Bool) -> Product {
+  claim fails == (number_in(a_word) is none or number_in(b_word) is none)
+  claim if succeeds {
+    number_in(a_word) == value(result.a.limbs) and number_in(b_word) == value(result.b.limbs)
+  }
+
   a = digits.parse(a_word) else fail BadLine.not_a_number
   b = digits.parse(b_word) else fail BadLine.not_a_number
-  result = if is_shared and a.limbs.size + b.limbs.size >= min_shared_size {
+  product = if is_shared and a.limbs.size + b.limbs.size >= min_shared_size {
     shared_work.checked_product(a, b, thresholds)
   } else {
     natural.checked_product(a, b, thresholds)
   }
 
-  Product { a, b, result }
+  Product { a, b, result: product }
 }
 
-// `drain` is as in digits.add_hex.
-pub fn Product.add_line<E>(self, edit text: Text, drain: fn(edit Text) fails E) {
-  digits.add_hex(edit text, @a, drain)
-  text.add(" * ")
-  digits.add_hex(edit text, @b, drain)
-  text.add(" = ")
-  digits.add_hex(edit text, @result, drain)
-  text.add("\n")
+// `write` is as in digits.add_hex.
+pub fn Product.add_line<E>(self, edit output: Output, write: fn(Str) fails E) {
+  spec a = value(@a.limbs)
+  spec b = value(@b.limbs)
+  claim if succeeds {
+    output.contents()
+      == (old output).contents()
+        + hex_text(a)
+        + " * "
+        + hex_text(b)
+        + " = "
+        + hex_text(a * b)
+        + "\n"
+  }
+
+  digits.add_hex(edit output, @a, write)
+  output.add(" * ")
+  digits.add_hex(edit output, @b, write)
+  output.add(" = ")
+  digits.add_hex(edit output, @result, write)
+  output.add("\n")
 }
 
 // Returns the word, which is empty if there's none, and what follows it. On long words this is much

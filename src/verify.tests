@@ -2,11 +2,10 @@ import ./plain
 
 fn outcome(lines: [u8]) -> (Text, Int?) {
   batch = run_batch(lines, [])
-  var text = ""
-  for product in batch.products {
-    product.add_line(edit text, (edit _) => {})
-  }
+  var text = "", output = Output()
+  for product in batch.products { product.add_line(edit output, piece => text.add(piece)) }
 
+  output.flush(piece => text.add(piece))
   (text, batch.problem.map(_ => batch.lines_read))
 }
 

@@ -78,3 +78,70 @@ proof fn groups_spell(groups: [u64], digits: [u8]) {
     prove Int(10).power(19) == decimal.group_base
   }
 }
+
+spec fn are_lowercase_hex(digits: [u8]) -> Bool {
+  every c in digits { c is '0'..='9' | 'a'..='f' }
+}
+
+proof fn digit_follows(n: Int, c: u8) {
+  require n >= 0, c is '0'..='9' | 'a'..='f'
+  claim hex_digits(16 * n + digit_of(c)) == if n == 0 { [c] } else { hex_digits(n) + [c] }
+
+  prove "0123456789abcdef"[digit_of(c)] == c by { cases digit_of(c) }
+}
+
+proof fn digits_follow(n: Int, digits: [u8]) {
+  require n > 0, are_lowercase_hex(digits)
+  claim hex_digits(n * Int(16).power(digits.size) + value_of_digits(digits, 16))
+    == hex_digits(n) + digits
+
+  if digits.size > 0 {
+    last = digits.size - 1
+    digits_follow(n, digits[..last])
+    above = n * Int(16).power(last) + value_of_digits(digits[..last], 16)
+    prove above > 0
+    prove n * Int(16).power(digits.size) + value_of_digits(digits, 16)
+      == 16 * above + digit_of(digits[last])
+    digit_follows(above, digits[last])
+  }
+}
+
+// Digits that are too few to have a leading zero are the ones that hex_digits gives.
+proof fn one_spelling(digits: [u8]) {
+  require digits.size >= 1, are_lowercase_hex(digits)
+  require digits.size == 1 or value_of_digits(digits, 16) >= 1 << (4 * (digits.size - 1))
+  claim hex_digits(value_of_digits(digits, 16)) == digits
+
+  last = digits.size - 1
+  if last > 0 {
+    prove 1 << (4 * last) == 16 * (1 << (4 * (last - 1)))
+    one_spelling(digits[..last])
+  }
+
+  digit_follows(value_of_digits(digits[..last], 16), digits[last])
+}
+
+proof fn limb_is_16_digits(count: Int) {
+  require count >= 0
+  claim Int(16).power(16 * count) == weight(count)
+
+  if count > 0 {
+    limb_is_16_digits(count - 1)
+    power_of_sum(16, 16 * (count - 1), 16)
+    prove Int(16).power(16) == 1 << 64
+  }
+}
+
+// The lowest `count` limbs are written with all their digits, after those of the limbs above.
+proof fn more_limbs_follow(limbs: [u64], count: Int, bytes: [u8]) {
+  require 0 <= count <= limbs.size, value(limbs[count..]) > 0
+  require bytes.size == 8 * count, big_endian(bytes) == value(limbs[..count])
+  claim value(limbs) > 0,
+    hex_digits(value(limbs)) == hex_digits(value(limbs[count..])) + codec.hex_of(bytes)
+
+  codec.hex_digits_match_bytes(bytes)
+  bytes_of_hex(bytes, codec.hex_of(bytes))
+  digits_follow(value(limbs[count..]), codec.hex_of(bytes))
+  limb_is_16_digits(count)
+  split_at(limbs, count)
+}
