@@ -29,6 +29,16 @@ pub fn Contest.pool(edit self, other: Contest) {
 }
 
 pub fn Contest.score(self) -> Score {
+  // A win or a loss is the timing library's verdict. All else is noise, unless it's shown to be
+  // even.
+  spec comparison = @rival.to_case().compare(@schoolbook.to_case())
+  claim (result.outcome == :faster) == (comparison is :faster(_))
+  claim (result.outcome == :slower) == (comparison is :slower(_))
+  claim (result.outcome == :even) == (comparison is :inconclusive(_) and @is_even())
+
+  // A few lucky rounds never settle anything.
+  claim if @rival.rounds_ns.size < min_rounds { result.outcome == :noisy }
+
   match @rival.to_case().compare(@schoolbook.to_case()) {
     :faster(speedup) => Score { outcome: :faster, speedup }
     :slower(speedup) => Score { outcome: :slower, speedup }
@@ -40,14 +50,36 @@ pub fn Contest.score(self) -> Score {
 // Tells a tie from noise. Of n ratios in order, those within sqrt(n) places of the middle span a
 // confidence interval of about 95% for their median. It narrows as rounds are added.
 fn Contest.is_even(self) -> Bool {
+  // Scattered rounds aren't a tie: fewer than half may be too fast, and fewer than half too slow.
+  claim if result {
+    2 * clear_wins(@rival, @schoolbook, @rival.rounds_ns.size) < @rival.rounds_ns.size
+  }
+
+  claim if result {
+    2 * clear_wins(@schoolbook, @rival, @rival.rounds_ns.size) < @rival.rounds_ns.size
+  }
+
   rounds = @rival.rounds_ns.size
   if rounds < min_rounds { return false }
 
   var too_fast = 0, too_slow = 0
   for round, rival_ns in @rival.rounds_ns {
+    invariant too_fast == clear_wins(@rival, @schoolbook, round)
+    invariant too_slow == clear_wins(@schoolbook, @rival, round)
+
     if rival_ns * even_ratio <= @schoolbook.rounds_ns[round] { too_fast += 1 }
     if rival_ns >= @schoolbook.rounds_ns[round] * even_ratio { too_slow += 1 }
   }
 
-  F64(max(too_fast, too_slow)) <= F64(rounds) / 2.0 - F64(rounds).sqrt()
+  // This is twice the distance from the middle, and is compared by its square.
+  margin = i128(rounds - 2 * max(too_fast, too_slow))
+  margin > 0 and margin * margin >= 4 * rounds
+}
+
+// How many of the first `rounds` one method won by too much for the two to be even.
+spec fn clear_wins(winner: Times, loser: Times, rounds: Int) -> Int {
+  require 0 <= rounds <= min(winner.rounds_ns.size, loser.rounds_ns.size)
+
+  range_list(0, rounds)
+    .count(round => winner.rounds_ns[round] * even_ratio <= loser.rounds_ns[round])
 }

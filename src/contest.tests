@@ -55,3 +55,48 @@ test "a method is only faster if it won most rounds" (schoolbook: Times, rival: 
   wins = List.filled_by(rounds, i => rival.rounds_ns[i] < schoolbook.rounds_ns[i]).count(won => won)
   expect Contest(schoolbook, rival).score().outcome != :faster or (wins >= 6 and 2 * wins > rounds)
 }
+
+// The chance that a fair coin falls the same way at least this often, whichever way that is.
+fn chance_of(wins: Int, rounds: Int) -> F64 {
+  var ways = 1.0, total = 0.0
+  for losses in 0..=rounds - wins {
+    total += ways
+    ways = ways * F64(rounds - losses) / F64(losses + 1)
+  }
+
+  2.0 * total / F64(2).powi(rounds)
+}
+
+// The verdict that README.md describes, from each round's speedup, with some wins to spare.
+fn plain_outcome(speedups: [F64], spare: Int) -> Outcome {
+  (sorted, rounds) = (speedups.sorted(), speedups.size)
+  median = (sorted[(rounds - 1) / 2] + sorted[rounds / 2]) / 2.0
+  if median > 1.05 and chance_of(sorted.count(speedup => speedup > 1.0) - spare, rounds) < 0.04 {
+    return :faster
+  }
+
+  if median < 1.0 / 1.05
+      and chance_of(sorted.count(speedup => speedup < 1.0) - spare, rounds) < 0.04 {
+    return :slower
+  }
+
+  outliers = (F64(rounds) / 2.0 - F64(rounds).sqrt()).floor().to_int_clamped(-1, rounds)
+  is_close = rounds >= 6 and sorted[outliers] > 1.0 / 1.1 and sorted[rounds - 1 - outliers] < 1.1
+  if is_close { :even } else { :noisy }
+}
+
+test "the verdict is the one described, for every mix of two speeds" {
+  times = [50.0, 92.0, 97.0, 100.0, 103.0, 108.0, 200.0]
+  (first, second) = (times[each(0..times.size)], times[each(0..times.size)])
+  for rounds in List.filled_by(40, i => i + 1) + [100] {
+    for count in 0..=rounds {
+      pattern = List.filled_by(rounds, round => if round < count { first } else { second })
+      (found, speedups) = (outcome(pattern, rounds), pattern.map(ns => 100.0 / ns))
+
+      // The library only estimates the chance. From 23 rounds it may want one more win, never
+      // fewer.
+      expect found == plain_outcome(speedups, spare: 0)
+        or (rounds >= 23 and found == plain_outcome(speedups, spare: 1))
+    }
+  }
+}

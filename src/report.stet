@@ -1,6 +1,7 @@
 // The text that the user reads.
 import unicode
 import ./contest { Outcome }
+import ./counts { Count }
 import ./karatsuba
 import ./method { Method }
 import ./summary { SizeSummary }
@@ -10,7 +11,11 @@ const legend = """
   threshold N, and is in parentheses where the operands are too short for it to recurse.
   """
 
+const no_answer = "No size was found from which recursion is reliably faster."
+
 pub fn text(sizes: [SizeSummary]) -> Text {
+  claim result.ends_with("{conclusion(sizes)}\n{noise_warning(sizes)}")
+
   "{grid(sizes)}\n{legend}\n\n{conclusion(sizes)}\n{noise_warning(sizes)}"
 }
 
@@ -59,6 +64,9 @@ fn ratio(size: SizeSummary, method: Method) -> Text {
 }
 
 fn describe(outcome: Outcome?) -> Str {
+  claim (result == "faster") == (outcome is some(:faster))
+  claim (result == "TOO NOISY") == (outcome is some(:noisy))
+
   match outcome {
     some(:faster) => "faster"
     some(:slower) => "slower"
@@ -69,9 +77,15 @@ fn describe(outcome: Outcome?) -> Str {
 }
 
 pub fn conclusion(sizes: [SizeSummary]) -> Text {
+  // It names a size just where one won for good, and a hybrid that splits was faster at that size.
+  claim (result == no_answer) == (summary.crossover(sizes.map(size => size.recursion())) is none)
+  claim if summary.crossover(sizes.map(size => size.recursion())) is some(at) {
+    sizes[at].has_split(:faster)
+      and result.starts_with("Recursion is reliably faster from {sizes[at].limbs} limbs.")
+  }
+
   outcomes = sizes.map(size => size.recursion())
-  at = summary.crossover(outcomes)
-    else return "No size was found from which recursion is reliably faster."
+  at = summary.crossover(outcomes) else return no_answer
 
   found = "Recursion is reliably faster from {sizes[at].limbs} limbs."
   is_lowest_tried = outcomes[..at].all(outcome => outcome is none)
@@ -79,8 +93,26 @@ pub fn conclusion(sizes: [SizeSummary]) -> Text {
 }
 
 pub fn noise_warning(sizes: [SizeSummary]) -> Text {
-  noisy =
-    sizes.filter_map(size => if size.recursion() is some(:noisy) { "{size.limbs}" } else { none })
+  // It lists the sizes that were too noisy to tell, if there are any.
+  claim result.is_empty() == noisy_sizes(sizes).is_empty()
+  claim result.is_empty()
+    or result.starts_with(
+      "The timings were too noisy to tell at {listed(noisy_sizes(sizes))} limbs."
+    )
+
+  noisy = noisy_sizes(sizes)
   if noisy.is_empty() { return "" }
-  "The timings were too noisy to tell at {noisy.join(", ")} limbs. Try more time or more rounds.\n"
+  "The timings were too noisy to tell at {listed(noisy)} limbs. Try more time or more rounds.\n"
 }
+
+fn noisy_sizes(sizes: [SizeSummary]) -> List<Count> {
+  claim every limbs: Count {
+    result.has(limbs) == any size in sizes {
+      size.limbs == limbs and size.has_split(:noisy) and not size.has_split(:faster)
+    }
+  }
+
+  sizes.filter_map(size => if size.recursion() is some(:noisy) { size.limbs } else { none })
+}
+
+fn listed(counts: [Count]) -> Text { counts.map(count => "{count}").join(", ") }

@@ -47,6 +47,12 @@ fn Pool.summary(self, limbs: Count) -> SizeSummary {
 // How recursion did at this size, which is none if no threshold was low enough to try it. A hybrid
 // that doesn't split is schoolbook under another name, so a win of its own is luck.
 pub fn SizeSummary.recursion(self) -> Outcome? {
+  claim (result is some(:faster)) == @has_split(:faster)
+  claim (result is some(:noisy)) == (@has_split(:noisy) and not @has_split(:faster))
+  claim (result is some(:even))
+    == (@has_split(:even) and not @has_split(:faster) and not @has_split(:noisy))
+  claim (result is none) == every outcome in Outcome.all { not @has_split(outcome) }
+
   outcomes = @scores.filter_map((method, score) => {
     if method is :hybrid(threshold) and karatsuba.recurses(@limbs, threshold) {
       score.outcome
@@ -57,6 +63,13 @@ pub fn SizeSummary.recursion(self) -> Outcome? {
 
   // Noise comes before a tie or a loss, since it may hide a win.
   [Outcome.faster, :noisy, :even, :slower].first_where(outcome => outcomes.has(outcome))
+}
+
+// Whether some hybrid that really splits operands of this size had that outcome.
+pub spec fn SizeSummary.has_split(self, outcome: Outcome) -> Bool {
+  any method, score in @scores {
+    method is :hybrid(_) and method.splits(@limbs) and score.outcome == outcome
+  }
 }
 
 // Where recursion starts to win for good, as a position among the outcomes of ascending sizes.
