@@ -11,6 +11,19 @@ const even_ratio = 1.1
 pub type Contest { schoolbook: Times, rival: Times }
   where schoolbook.rounds_ns.size == rival.rounds_ns.size
 
+// One round's two times, as bits so that claims can compare them exactly.
+pub spec data Round { schoolbook: u64, rival: u64 }
+
+// The rounds in which both methods were timed.
+pub spec fn paired(schoolbook: Times, rival: Times) -> [Round] {
+  range_list(0, min(schoolbook.rounds_ns.size, rival.rounds_ns.size)).map(round => Round {
+    schoolbook: schoolbook.rounds_ns[round].bits(),
+    rival: rival.rounds_ns[round].bits(),
+  })
+}
+
+pub spec fn Contest.rounds(self) -> [Round] { paired(@schoolbook, @rival) }
+
 pub type Outcome = faster | slower | even | noisy
 
 // `speedup` is how many times as fast the rival was, unless the calls were too short to time.
@@ -18,12 +31,16 @@ pub data Score { outcome: Outcome, speedup: F64? }
 
 // A slow method may have been stopped early. The other's later rounds then have no partner.
 pub fn Contest.new(schoolbook: Times, rival: Times) -> Contest {
+  claim result.rounds() == paired(schoolbook, rival)
+
   rounds = min(schoolbook.rounds_ns.size, rival.rounds_ns.size)
   Contest { schoolbook: schoolbook.first_rounds(rounds), rival: rival.first_rounds(rounds) }
 }
 
 // Adds the rounds of another run.
 pub fn Contest.pool(edit self, other: Contest) {
+  claim @rounds() == (old self).rounds() + other.rounds()
+
   @schoolbook.pool(other.schoolbook)
   @rival.pool(other.rival)
 }

@@ -21,6 +21,9 @@ pub data Run { seed: Int, rows: List<Row> }
   where every i in 1..rows.size { rows[i - 1].limbs < rows[i].limbs }, "needs ascending sizes"
 
 pub fn Times.to_case(self, name: Str = "") -> timing.Case {
+  claim result.samples_ns.size == @rounds_ns.size, identical(result.overhead_ns, F64(@overhead_ns))
+  claim every round, ns in @rounds_ns { identical(result.samples_ns[round], F64(ns)) }
+
   timing.Case { name, samples_ns: @rounds_ns.map(ns => F64(ns)), overhead_ns: @overhead_ns }
 }
 

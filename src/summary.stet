@@ -1,9 +1,9 @@
 // Pools the timings of any number of runs, and finds the size at which recursion starts to pay.
-import ./contest { Contest, Outcome, Score }
+import ./contest { Contest, Outcome, Round, Score, paired }
 import ./counts { Count }
 import ./karatsuba
 import ./method { Method }
-import ./runs { Run, Times }
+import ./runs { Hybrid, Row, Run, Times }
 
 pub data SizeSummary { limbs: Count, schoolbook_ns: F64, scores: Map<Method, Score> }
 
@@ -13,25 +13,118 @@ type Pool { schoolbook: Times, contests: Map<Method, Contest> }
 // One summary for each size that any run has, from the smallest up. A method is only ever compared
 // with schoolbook in the same round of the same run, so the runs needn't have the same thresholds.
 pub fn summarize(all_runs: [Run]) -> List<SizeSummary> {
-  var pools = Map<Count, Pool>()
-  for run in all_runs {
-    for row in run.rows {
-      if edit pools.get(row.limbs) is some(pool) {
-        pool.schoolbook.pool(row.schoolbook)
-      } else {
-        pools[row.limbs] = Pool { schoolbook: row.schoolbook, contests: Map() }
-      }
+  claim every i in 1..result.size { result[i - 1].limbs < result[i].limbs }
+  claim every limbs: Count {
+    result.any(size => size.limbs == limbs) == has_size(all_runs, limbs)
+  }
 
-      for (method, times) in row.rivals() {
-        pools[row.limbs].add(method, Contest(row.schoolbook, times))
-      }
+  claim every size in result {
+    pools_of(all_runs).get(size.limbs) is some(pool) and every method: Method {
+      size.scores.get(method).map(score => score.outcome)
+        == pool.contests.get(method).map(contest => contest.score().outcome)
     }
   }
 
-  pools.map((limbs, pool) => pool.summary(limbs)).sorted_by(size => size.limbs)
+  pools_of(all_runs).map((limbs, pool) => pool.summary(limbs)).sorted_by(size => size.limbs)
+}
+
+fn pools_of(all_runs: [Run]) -> Map<Count, Pool> {
+  // Each contest has every round of its method at its size, once, and no others.
+  claim every limbs: Count { result.has(limbs) == has_size(all_runs, limbs) }
+  claim every limbs: Count {
+    every method: Method {
+      pooled(result, limbs, method) == timed(all_runs, limbs, method)
+    }
+  }
+
+  var pools = Map<Count, Pool>()
+  for done, run in all_runs {
+    invariant every limbs: Count { pools.has(limbs) == has_size(all_runs[..done], limbs) }
+    invariant every limbs: Count {
+      every method: Method {
+        pooled(pools, limbs, method) == timed(all_runs[..done], limbs, method)
+      }
+    }
+
+    add_rows(edit pools, run.rows)
+  }
+
+  pools
+}
+
+fn add_rows(edit pools: Map<Count, Pool>, rows: [Row]) {
+  claim every limbs: Count {
+    pools.has(limbs) == ((old pools).has(limbs) or rows.any(row => row.limbs == limbs))
+  }
+
+  claim every limbs: Count {
+    every method: Method {
+      pooled(pools, limbs, method)
+        == pooled(old pools, limbs, method) + timed_in(rows, limbs, method)
+    }
+  }
+
+  for done, row in rows {
+    invariant every limbs: Count {
+      pools.has(limbs)
+        == ((old pools).has(limbs) or rows[..done].any(earlier => earlier.limbs == limbs))
+    }
+
+    invariant every limbs: Count {
+      every method: Method {
+        pooled(pools, limbs, method)
+          == pooled(old pools, limbs, method) + timed_in(rows[..done], limbs, method)
+      }
+    }
+
+    add_row(edit pools, row)
+  }
+}
+
+fn add_row(edit pools: Map<Count, Pool>, row: Row) {
+  claim every limbs: Count {
+    pools.has(limbs) == ((old pools).has(limbs) or limbs == row.limbs)
+  }
+
+  claim every limbs: Count {
+    every method: Method {
+      pooled(pools, limbs, method)
+        == pooled(old pools, limbs, method) + row_rounds(row, limbs, method)
+    }
+  }
+
+  if edit pools.get(row.limbs) is some(pool) {
+    pool.schoolbook.pool(row.schoolbook)
+  } else {
+    pools[row.limbs] = Pool { schoolbook: row.schoolbook, contests: Map() }
+  }
+
+  pools[row.limbs].add_rivals(row)
+}
+
+fn Pool.add_rivals(edit self, row: Row) {
+  claim every method: Method {
+    @rounds(method) == (old self).rounds(method) + row_rounds(row, row.limbs, method)
+  }
+
+  @add(:karatsuba, Contest(row.schoolbook, row.karatsuba))
+  spec start = self
+  for done, hybrid in row.hybrids {
+    invariant every method: Method {
+      @rounds(method)
+        == start.rounds(method) + hybrid_rounds(row.schoolbook, row.hybrids[..done], method)
+    }
+
+    @add(:hybrid(hybrid.threshold), Contest(row.schoolbook, hybrid.times))
+  }
 }
 
 fn Pool.add(edit self, method: Method, take contest: Contest) {
+  claim @rounds(method) == (old self).rounds(method) + (old contest).rounds()
+  claim every other: Method {
+    other == method or @rounds(other) == (old self).rounds(other)
+  }
+
   if edit @contests.get(method) is some(earlier) {
     earlier.pool(contest)
   } else {
@@ -40,8 +133,49 @@ fn Pool.add(edit self, method: Method, take contest: Contest) {
 }
 
 fn Pool.summary(self, limbs: Count) -> SizeSummary {
+  claim result.limbs == limbs
+  claim every method: Method {
+    result.scores.get(method).map(score => score.outcome)
+      == @contests.get(method).map(contest => contest.score().outcome)
+  }
+
   scores = Map.of_pairs(@contests.map((method, contest) => (method, contest.score())))
   SizeSummary { limbs, schoolbook_ns: @schoolbook.to_case().median(), scores }
+}
+
+spec fn Pool.rounds(self, method: Method) -> [Round] {
+  if @contests.get(method) is some(contest) { contest.rounds() } else { [] }
+}
+
+spec fn pooled(pools: Map<Count, Pool>, limbs: Count, method: Method) -> [Round] {
+  if pools.get(limbs) is some(pool) { pool.rounds(method) } else { [] }
+}
+
+spec fn has_size(all_runs: [Run], limbs: Count) -> Bool {
+  any run in all_runs { run.rows.any(row => row.limbs == limbs) }
+}
+
+// The rounds in which a method met schoolbook at one size, from the first run to the last.
+spec fn timed(all_runs: [Run], limbs: Count, method: Method) -> [Round] {
+  all_runs.flat_map(run => timed_in(run.rows, limbs, method))
+}
+
+spec fn timed_in(rows: [Row], limbs: Count, method: Method) -> [Round] {
+  rows.flat_map(row => row_rounds(row, limbs, method))
+}
+
+spec fn row_rounds(row: Row, limbs: Count, method: Method) -> [Round] {
+  if row.limbs != limbs { return [] }
+  if method is :karatsuba { return paired(row.schoolbook, row.karatsuba) }
+  hybrid_rounds(row.schoolbook, row.hybrids, method)
+}
+
+spec fn hybrid_rounds(schoolbook: Times, hybrids: [Hybrid], method: Method) -> [Round] {
+  hybrids.flat_map(hybrid => if method == :hybrid(hybrid.threshold) {
+    paired(schoolbook, hybrid.times)
+  } else {
+    []
+  })
 }
 
 // How recursion did at this size, which is none if no threshold was low enough to try it. A hybrid

@@ -1,5 +1,4 @@
 import ./made_up { repeating, row }
-import ./runs { Hybrid, Row }
 
 fn run_of(rows: [Row]) -> Run { Run { seed: 0, rows } }
 
@@ -54,4 +53,14 @@ test "a threshold from a run on a busy machine is compared with that run's schoo
   expect size.scores[:hybrid(8)] == Score { outcome: :slower, speedup: 0.5 }
   expect size.scores[:hybrid(16)] == Score { outcome: :faster, speedup: 2.0 }
   expect size.scores[:karatsuba] == Score { outcome: :slower, speedup: 0.25 }
+}
+
+test "pooled rounds are too short to tell if they are for any run's clock" {
+  coarse = Row {
+    ..row(16, [(8, [50.0])]),
+    schoolbook: Times { ..repeating([100.0]), overhead_ns: 60.0 },
+  }
+
+  both = [run_of([coarse]), run_of([row(16, [(8, [50.0])])])]
+  expect summarize(each(both, both.reversed()))[0].recursion() == :noisy
 }
