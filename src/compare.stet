@@ -9,6 +9,8 @@ import ./summary
 // The two builds never shared a round, and all the times of a run drift together. So here a whole
 // run counts as one observation, where a report's own verdicts count each round.
 pub fn text(baseline: [Run], current: [Run]) -> Text {
+  proved require runs.are_distinct(baseline), runs.are_distinct(current)
+
   var output = timing.compare_runs(baseline.map(timing_report), current.map(timing_report))
   output.add("\n\n{headline("Baseline", baseline)}{headline("Current", current)}")
   if min(baseline.size, current.size) < contest.min_rounds {
@@ -19,6 +21,8 @@ pub fn text(baseline: [Run], current: [Run]) -> Text {
 }
 
 fn headline(build: Str, all_runs: [Run]) -> Text {
+  proved require runs.are_distinct(all_runs)
+
   sizes = summary.summarize(all_runs)
   run_count = all_runs.size.with_noun("run", "runs")
   "{build}, {run_count}: {report.conclusion(sizes)}\n{report.noise_warning(sizes)}"

@@ -70,9 +70,32 @@ fn print(text: Str) {
   io.write_stdout(text) catch e { fail Failure.write_failed("the output is incomplete: {e}") }
 }
 
+// The runs of all the reports that have been decoded so far.
+spec fn decoded_runs() -> [Run] { saved.decode.calls.flat_map(call => call.result else []) }
+
 fn load_runs(reports: [cli.File]) -> List<Run> {
+  // It decodes each report, and returns all of their runs and no others, once each.
+  claim before io.read(path) {
+    io.read.calls.size < reports.size and path == reports[io.read.calls.size].path()
+  }
+
+  claim before saved.decode(contents) { last io.read returned bytes and contents == bytes }
+  claim if succeeds {
+    saved.decode.calls.size == reports.size and runs.are_distinct(result)
+  }
+
+  claim if succeeds {
+    every run in decoded_runs() { result.has(run) }
+  }
+
+  claim if succeeds {
+    every run in result { decoded_runs().has(run) }
+  }
+
   var all_runs = List<Run>()
   for file in reports {
+    invariant identical(all_runs, decoded_runs())
+
     contents = io.read(file.path()) catch e { fail Failure.bad_input("{e}") }
     all_runs.append(saved.decode(contents) catch e {
       fail Failure.bad_input("{file.text()} isn't a saved report: {e}")
@@ -84,6 +107,10 @@ fn load_runs(reports: [cli.File]) -> List<Run> {
 
 // Measuring takes a while, so a failed save still prints, and a closed pipe can't prevent the save.
 fn save_and_print(all_runs: [Run], output: Path?) {
+  proved require runs.are_distinct(all_runs)
+  claim before io.save(_, contents) { saved.decode(contents) == all_runs }
+  claim if succeeds and output is not none { io.save returned _ }
+
   text = report.text(summary.summarize(all_runs))
   if output is some(path) {
     io.save(path, saved.encode(all_runs)) catch e {
@@ -108,6 +135,11 @@ fn run_measure(options: Measure) {
 }
 
 fn run_merge(reports: [cli.File], options: Merge) {
+  claim before load_runs(files) { identical(files, reports) }
+  claim before save_and_print(merged, _) {
+    last load_runs returned loaded and identical(merged, loaded)
+  }
+
   all_runs = load_runs(reports)
 
   // Two merges into the same input at once would lose the runs of one of them.

@@ -20,6 +20,11 @@ pub data Row { limbs: Count, schoolbook: Times, karatsuba: Times, hybrids: List<
 pub data Run { seed: Int, rows: List<Row> }
   where every i in 1..rows.size { rows[i - 1].limbs < rows[i].limbs }, "needs ascending sizes"
 
+// A run that's in a list twice would pass for more evidence.
+pub spec fn are_distinct(all_runs: [Run]) -> Bool {
+  every later in 0..all_runs.size { not all_runs[..later].has(all_runs[later]) }
+}
+
 pub fn Times.to_case(self, name: Str = "") -> timing.Case {
   claim result.samples_ns.size == @rounds_ns.size, identical(result.overhead_ns, F64(@overhead_ns))
   claim every round, ns in @rounds_ns { identical(result.samples_ns[round], F64(ns)) }

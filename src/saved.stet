@@ -8,6 +8,7 @@ pub SavedReport is Json { is_saved = true }
 
 pub fn encode(all_runs: [Run]) -> Text {
   require all_runs.size >= 1
+  claim decode(result) == all_runs
 
   "{json.encode(SavedReport { runs: all_runs })}\n"
 }
@@ -19,7 +20,7 @@ pub fn distinct_runs(all_runs: [Run]) -> List<Run> {
   // No run is lost or made up, and none is counted twice.
   claim every run in all_runs { result.has(run) }
   claim every run in result { all_runs.has(run) }
-  claim every later in 0..result.size { not result[..later].has(result[later]) }
+  claim runs.are_distinct(result)
 
   var kept = List<Run>()
   for run in all_runs { kept.push_unique(run) }

@@ -13,6 +13,7 @@ type Pool { schoolbook: Times, contests: Map<Method, Contest> }
 // One summary for each size that any run has, from the smallest up. A method is only ever compared
 // with schoolbook in the same round of the same run, so the runs needn't have the same thresholds.
 pub fn summarize(all_runs: [Run]) -> List<SizeSummary> {
+  proved require runs.are_distinct(all_runs)
   claim every i in 1..result.size { result[i - 1].limbs < result[i].limbs }
   claim every limbs: Count {
     result.any(size => size.limbs == limbs) == has_size(all_runs, limbs)
