@@ -13,6 +13,15 @@ const limbs_per_side = 1024
 
 // `thresholds` has to be ascending. It fails with a Disagreement before anything is timed.
 pub fn measure_size(size: Count, thresholds: [Count], seed: Int, options: timing.Options) -> Row {
+  // The row is of the size and the thresholds that were asked for, and the methods never disagree.
+  claim never fails
+  claim if succeeds {
+    result.limbs == size and result.hybrids.map(hybrid => hybrid.threshold) == thresholds
+  }
+
+  // Splitting is decided by the operands' real size, and the report goes by the one that's shown.
+  claim before Method.multiply(_, _, a, b) { a.size == size and b.size == size }
+
   pairs = operand_pairs(size, seed)
   for (a, b) in pairs { _ = natural.checked_product(a, b, thresholds) }
 
@@ -43,6 +52,8 @@ pub fn measure_size(size: Count, thresholds: [Count], seed: Int, options: timing
 
 // A seed gives the same operands for a size, whichever other sizes are measured.
 fn operand_pairs(size: Count, seed: Int) -> List<(Natural, Natural)> {
+  claim every (a, b) in result { a.limbs.size == size and b.limbs.size == size }
+
   var rng = random.stream(seed, size)
   List.filled_by(
     limbs_per_side.ceil_div(size),
@@ -51,6 +62,8 @@ fn operand_pairs(size: Count, seed: Int) -> List<(Natural, Natural)> {
 }
 
 fn operand(edit rng: random.Rng, size: Count) -> Natural {
+  claim result.limbs.size == size
+
   var limbs = List.filled_by(size, _ => rng.next())
   while limbs[size - 1] == 0 { limbs[size - 1] = rng.next() }
   Natural(limbs)

@@ -20,6 +20,11 @@ pub fn Method.label(self) -> Text {
   }
 }
 
+// Timings are looked up by label, so two methods must never share one.
+pub proof fn labels_differ(first: Method, second: Method) {
+  claim if first.label() == second.label() { first == second }
+}
+
 // Whether the method is meant to split operands, given the size of the shorter one.
 pub spec fn Method.splits(self, size: Int) -> Bool {
   match self {

@@ -10,6 +10,7 @@ pub type Natural { pub readonly limbs: List<u64> }
 
 pub fn Natural.new(take limbs: List<u64>) -> Natural {
   claim value(result.limbs) == value(old limbs) and result.limbs.size <= (old limbs).size
+  claim if (old limbs).last() is not some(0) { result.limbs == old limbs }
 
   while not limbs.is_empty() and limbs[limbs.size - 1] == 0 { limbs.truncate(limbs.size - 1) }
 
