@@ -45,13 +45,8 @@ pub fn to_limbs(take groups: List<u64>) -> List<u64> {
     spec before = groups
     convert_run(edit groups[start..min(start + run_size, groups.size)])
     spec done += run_size
-    proof {
-      groups_are_runs(before[start..min(done, groups.size)])
-      one_more_run(before, groups, start, run_size, 1)
-    }
+    proof one_more_run(before, groups, start, run_size, 1)
   }
-
-  proof end_of_pass(groups, done, run_size, 1)
 
   // `weight` is what a 1 is worth in the second of two runs.
   var weight = Power.of_base(run_size)
@@ -90,7 +85,6 @@ fn convert_run(edit run: [u64]) {
   run.reverse()
   for size in 0..run.size {
     invariant value(run[..size]) == value_of_groups((old run)[run.size - size..])
-    invariant every i in size..run.size { run[i] == (old run)[run.size - 1 - i] }
 
     group = run[size]
     run[size] = limbs.scale(edit run[..size], group_base, group)
@@ -107,8 +101,6 @@ fn join(edit runs: [u64], at: Size, weight: Power) {
   proof {
     zeros_are_zero(runs[at..])
     split_at(runs, at)
-    prove runs[..at] == (old runs)[..at]
-    prove value(upper) * positional.weight(weight.zeros) == base_to(at) * value((old runs)[at..])
     two_runs_fit(old runs, at)
   }
 
@@ -122,7 +114,6 @@ fn Power.new(zeros: Size, number: [u64]) -> Power {
   first = number.find_where(limb => limb != 0) else panic("a power of ten isn't 0")
   last = number.find_last_where(limb => limb != 0) else first
   proof {
-    zeros_are_zero(number[..first])
     zeros_are_zero(number[last + 1..])
     split_at(number, last + 1)
     split_at(number[..last + 1], first)

@@ -45,25 +45,18 @@ fn parse_hex(digits: [u8]) -> Natural? {
   var limbs = List.filled(highest + 1, u64(0))
   proof few_digits_fit(digits[..highest_end], 16, hex_digits_per_limb)
   limbs[highest] = try digits[..highest_end].parse_digits_u64(16)
-  prove are_digits(digits, 16)
   proof pairs_are_bytes(digits[highest_end..])
-  prove every j in 0..bytes.size {
-    bytes[j]
-      == digit_of(digits[highest_end + 2 * j]) * 16 + digit_of(digits[highest_end + 2 * j + 1])
-  }
 
   for i in 0..highest {
     invariant value(limbs[highest - i..]) == value_of_digits(digits[..highest_end + 16 * i], 16)
 
-    spec before = limbs
     limbs[highest - 1 - i] = bytes.load_be64(8 * i)
+
+    // Each limb is eight bytes, and so the next 16 digits.
     proof {
       at = highest_end + 16 * i
       bytes_of_hex(bytes[8 * i..8 * i + 8], digits[at..at + 16])
-      load_is_big_endian(bytes, 8 * i)
       split_digits(digits[..at + 16], at, 16)
-      prove Int(16).power(16) == 1 << 64
-      prove limbs[highest - i..] == before[highest - i..]
       split_at(limbs[highest - 1 - i..], 1)
     }
   }
@@ -81,6 +74,8 @@ fn parse_decimal(digits: [u8]) -> Natural? {
   var end = digits.size
   for i, edit group in groups {
     invariant end == max(digits.size - 19 * i, 0), are_digits(digits[end..], 10)
+
+    // Each group so far is the value of its own digits.
     invariant every k in 0..i { groups[k] == group_at(digits, k) }
 
     start = max(end - decimal.digits_per_group, 0)
@@ -119,6 +114,7 @@ pub fn add_hex<E>(edit output: Output, number: Natural, write: fn(Str) fails E) 
 
   var bytes = [u8(0); 512], end = number.limbs.size - 1
   while end > 0 {
+    // The top limb isn't 0, so the zeros that follow it aren't leading ones.
     invariant end < number.limbs.size, if end >= 0 { value(number.limbs[end..]) > 0 }
     invariant output.contents() == start + hex_text(value(number.limbs[max(end, 0)..]))
 
@@ -129,10 +125,7 @@ pub fn add_hex<E>(edit output: Output, number: Natural, write: fn(Str) fails E) 
       spec before = bytes
       bytes.store_be64(8 * i, number.limbs[end - 1 - i])
       proof {
-        load_is_big_endian(bytes, 8 * i)
-        prove bytes[..8 * i + 8] == before[..8 * i] + bytes[8 * i..8 * i + 8]
         big_endian_join(before[..8 * i], bytes[8 * i..8 * i + 8])
-        prove pow256(8) == 1 << 64
         split_at(number.limbs[end - 1 - i..end], 1)
       }
     }

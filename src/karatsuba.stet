@@ -259,5 +259,4 @@ fn split_both_fixed<n, half>(
   )
   proof middle_completes(product[..2 * n], scratch[..whole], a, b, half, is_negative)
   middle.add<min(half, 6)>(edit product[..2 * n], scratch[..whole], half, is_negative)
-  prove value(product[..2 * n]) == value(a) * value(b)
 }

@@ -93,7 +93,6 @@ pub inline fn add_at(edit sum: [u64], at: Size, addend: [u64]) {
 
   _carry = add(edit sum[at..], addend)
   proof {
-    split_at(old sum, at)
     split_at(sum, at)
     weights_multiply(at, sum.size - at)
     prove value(sum) + _carry * weight(sum.size) == total

@@ -42,7 +42,6 @@ pub inline fn add<block>(edit product: [u64], cross: [u64], half: Size, is_negat
     add_block<4>(edit product, cross, half, half - left, sign, edit carries)
   }
 
-  prove quarters(product, cross, half, half - left % 4, sign, carries) == goal
   if left % 4 >= 2 {
     add_block<2>(edit product, cross, half, half - left % 4, sign, edit carries)
   }
@@ -62,6 +61,8 @@ pub inline fn add<block>(edit product: [u64], cross: [u64], half: Size, is_negat
   limbs.add_small(edit product[3 * half..], both + Int(carries.q3) - Int(carries.c1))
   proof {
     (low, high) = (carries.low(sign), carries.high(sign))
+
+    // All that's missing is the two carries, and adding those may wrap around.
     prove total == value(summed) + low * weight(2 * half) + high * weight(3 * half)
     wraps_at_top(summed, between, 2 * half, low)
     wraps_at_top(between, product, 3 * half, high)

@@ -1,7 +1,7 @@
 // Unsigned integers of any size.
 import ./karatsuba
 import ./method { Method, all_methods }
-import ./positional { one_more_limb, same_value_same_limbs, value, weight_grows }
+import ./positional { same_value_same_limbs, value, weight_grows }
 
 // The lowest limb comes first, and zero has no limbs.
 pub type Natural { pub readonly limbs: List<u64> }

@@ -77,7 +77,6 @@ pub proof fn flipped_value(limbs: [u64], flipped: [u64], mask: u64) {
     top = limbs.size - 1
     flipped_value(limbs[..top], flipped[..top], mask)
     prove flipped[top] == if mask == 0 { limbs[top] } else { u64.max_value() - limbs[top] }
-    one_more_limb(limbs, top)
   }
 }
 
@@ -85,8 +84,6 @@ pub proof fn flipped_value(limbs: [u64], flipped: [u64], mask: u64) {
 pub proof fn no_wrap(stored: Int, exact: Int, limit: Int) {
   require 0 <= stored < limit, 0 <= exact < limit, (stored - exact) % limit == 0
   claim stored == exact
-
-  prove stored == exact + (stored - exact) / limit * limit
 }
 
 // Karatsuba's identity, for operands that are split at limb `half`.
@@ -99,6 +96,5 @@ pub proof fn three_products(a: [u64], b: [u64], half: Int) {
   claim value(a) * value(b) == low + (low + high - cross) * weight(half) + high * weight(2 * half)
 
   split_at(a, half)
-  split_at(b, half)
   weights_multiply(half, half)
 }

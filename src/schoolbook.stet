@@ -5,7 +5,7 @@
 // not once for each row.
 import u128 { U128 }
 import ./limbs { add_with_carry }
-import ./positional { one_more_limb, split_at, value, weight, weights_multiply, zeros_are_zero }
+import ./positional { one_more_limb, split_at, value, weight, zeros_are_zero }
 
 // The widest window for which x86-64 has enough registers.
 const band_size = 7
@@ -125,7 +125,6 @@ inline fn set_band<n>(edit product: [u64], a: [u64], b: [u64]) {
   claim value(product) == value(a) * value(b)
 
   var window = [u64(0); n]
-  proof zeros_are_zero(window)
   for i in 0..a.size {
     invariant value(product[..i]) + value(window) * weight(i) == value(a[..i]) * value(b)
 
@@ -144,7 +143,6 @@ inline fn add_band<n>(edit product: [u64], a: [u64], b: [u64]) {
   claim value(product) == value((old product)[..a.size]) + value(a) * value(b)
 
   var window = [u64(0); n]
-  proof zeros_are_zero(window)
   for i in 0..a.size {
     invariant value(product[..i]) + value(window) * weight(i)
       == value((old product)[..i]) + value(a[..i]) * value(b)
@@ -166,7 +164,6 @@ inline fn slide<n>(edit window: [u64; n], factor: u64, b: [u64], addend: u64) ->
 
   var sum = [u64(0); n + 1]
   for k in 0..n { sum[k] = window[k] }
-  prove sum[..n] == window and sum[n] == 0
   prove value(sum) == value(window)
 
   // The products with b's odd limbs start one limb higher, which leaves room for the addend.
@@ -251,14 +248,10 @@ proof fn chains_add_up(factor: u64, b: [u64], k: Int) {
   if k > 0 {
     chains_add_up(factor, b, k - 1)
     one_more_limb(b, k - 1)
-    prove half_of(factor, b, k - 1, 0) + half_of(factor, b, k - 1, 1) * (1 << 64)
-      == factor * b[k - 1]
   }
 }
 
 proof fn row_fits(window: [u64], factor: u64, b: [u64], addend: u64) {
   require window.size == b.size
   claim value(window) + factor * value(b) + addend < weight(b.size + 1)
-
-  prove factor * value(b) <= ((1 << 64) - 1) * value(b)
 }

@@ -3,7 +3,7 @@ import parallel
 import ./limbs
 import ./method { Method, all_methods }
 import ./natural { Disagreement, Natural }
-import ./positional { product_fits, split_at, value, weight, weight_grows, zeros_are_zero }
+import ./positional { product_fits, split_at, value, weight_grows, zeros_are_zero }
 import ./schoolbook
 
 // Schoolbook takes the longest by far, so its rows are shared out in this many parts.

@@ -39,16 +39,7 @@ fn pools_of(all_runs: [Run]) -> Map<Count, Pool> {
   }
 
   var pools = Map<Count, Pool>()
-  for done, run in all_runs {
-    invariant every limbs: Count { pools.has(limbs) == has_size(all_runs[..done], limbs) }
-    invariant every limbs: Count {
-      every method: Method {
-        pooled(pools, limbs, method) == timed(all_runs[..done], limbs, method)
-      }
-    }
-
-    add_rows(edit pools, run.rows)
-  }
+  for run in all_runs { add_rows(edit pools, run.rows) }
 
   pools
 }
@@ -65,21 +56,7 @@ fn add_rows(edit pools: Map<Count, Pool>, rows: [Row]) {
     }
   }
 
-  for done, row in rows {
-    invariant every limbs: Count {
-      pools.has(limbs)
-        == ((old pools).has(limbs) or rows[..done].any(earlier => earlier.limbs == limbs))
-    }
-
-    invariant every limbs: Count {
-      every method: Method {
-        pooled(pools, limbs, method)
-          == pooled(old pools, limbs, method) + timed_in(rows[..done], limbs, method)
-      }
-    }
-
-    add_row(edit pools, row)
-  }
+  for row in rows { add_row(edit pools, row) }
 }
 
 fn add_row(edit pools: Map<Count, Pool>, row: Row) {

@@ -5,7 +5,7 @@ part proofs/tiny
 import u128
 import ./limbs { add_with_carry, load, subtract_with_borrow }
 import ./positional {
-  flipped_value, one_more_limb, product_fits, split_at, three_products, value, weight, weight_grows,
+  flipped_value, product_fits, split_at, three_products, value, weight, weight_grows,
   weights_multiply,
 }
 
@@ -143,7 +143,6 @@ inline fn join<half, high_size>(
   for i in 0..half { sum[i] = low[i] }
   carry = false
   for i in 0..half + high_size {
-    invariant sum[..half] == low[..half]
     invariant value(sum[half..half + i]) + Int(carry) * weight(i)
       == value(whole[..i]) + lowest(upper, i, 0)
 
@@ -154,7 +153,6 @@ inline fn join<half, high_size>(
     proof {
       one_more_sum(before, sum, half, i, whole[i], limb_of(upper, i, 0), Int(carried), Int(carry))
       one_more_padded(upper, i, 0)
-      one_more_limb(whole, i)
     }
   }
 
@@ -163,10 +161,8 @@ inline fn join<half, high_size>(
   proof flipped_value(cross, flipped, sign)
   spec added = sum[half..]
   for i in 0..half + high_size {
-    invariant sum[..half] == low[..half]
     invariant value(sum[half..half + i]) - Int(borrow) * weight(i)
       == value(added[..i]) - lowest(flipped, i, sign) - Int(sign != 0)
-    invariant every j in i..added.size { sum[half + j] == added[j] }
 
     spec before = sum
     spec borrowed = borrow
@@ -183,7 +179,6 @@ inline fn join<half, high_size>(
         -Int(borrow),
       )
       one_more_padded(flipped, i, sign)
-      one_more_limb(added, i)
     }
   }
 
@@ -197,8 +192,6 @@ inline fn join<half, high_size>(
     prove value(sum[half..]) - Int(borrow) * weight(top)
       == value(added) - lowest(flipped, top, sign) - Int(sign != 0)
     split_at(whole, top)
-    prove value(sum[half..]) + lost * weight(top)
-      == value(whole) + value(upper) - signed(value(cross), sign)
     sum_is_joined(sum, low, value(high), upper, signed(value(cross), sign), half, lost)
   }
 

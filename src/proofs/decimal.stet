@@ -38,10 +38,7 @@ spec fn part_way(runs: [u64], at: Int, long: Int, short: Int) -> Int {
 proof fn groups_are_runs(groups: [u64]) {
   claim value_of_groups(groups) == value_of_runs(groups, 1)
 
-  if groups.size > 0 {
-    groups_are_runs(groups[1..])
-    prove value(groups[..1]) == groups[0], base_to(1) == group_base
-  }
+  if groups.size > 0 { groups_are_runs(groups[1..]) }
 }
 
 proof fn one_and_zeros(groups: [u64]) {
@@ -58,7 +55,6 @@ proof fn two_runs_fit(runs: [u64], at: Int) {
   claim value_of_runs(runs, at) < positional.weight(runs.size)
 
   split_at(runs, at)
-  prove base_to(at) * value(runs[at..]) <= positional.weight(at) * value(runs[at..])
 }
 
 proof fn split_runs(runs: [u64], at: Int, size: Int) {
@@ -68,12 +64,8 @@ proof fn split_runs(runs: [u64], at: Int, size: Int) {
     == value_of_runs(runs[..at], size) + base_to(at) * value_of_runs(runs[at..], size)
 
   if 0 < at < runs.size {
-    prove at >= size and (at - size) % size == 0
     split_runs(runs[size..], at - size, size)
     bases_multiply(size, at - size)
-    prove runs[size..][at - size..] == runs[at..], runs[size..][..at - size] == runs[..at][size..]
-    prove value_of_runs(runs[..at], size)
-      == value(runs[..size]) + base_to(size) * value_of_runs(runs[..at][size..], size)
   }
 }
 
@@ -94,8 +86,6 @@ proof fn one_more_run(before: [u64], runs: [u64], at: Int, long: Int, short: Int
     == value_of_runs(before[..at], long) + base_to(at) * value(runs[at..end])
   if end < runs.size {
     split_runs(before[at..], long, short)
-    prove value_of_runs(before[at..], short)
-      == value(runs[at..end]) + base_to(long) * value_of_runs(runs[end..], short)
     bases_multiply(at, long)
   }
 }

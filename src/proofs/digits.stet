@@ -23,7 +23,6 @@ proof fn few_digits_fit(digits: [u8], radix: Int, most: Int) {
 
   if are_digits(digits, radix) { digits_are_below(digits, radix) }
   power_grows_with_exponent(radix, digits.size, most)
-  prove Int(16).power(16) == 1 << 64, Int(10).power(19) == decimal.group_base
 }
 
 proof fn pairs_are_bytes(digits: [u8]) {
@@ -46,15 +45,7 @@ proof fn bytes_of_hex(bytes: [u8], digits: [u8]) {
 
   if bytes.size > 0 {
     bytes_of_hex(bytes[..bytes.size - 1], digits[..digits.size - 2])
-    unfold value_of_digits(digits, 16) 2
   }
-}
-
-proof fn load_is_big_endian(bytes: [u8], at: Int) {
-  require 0 <= at, at + 8 <= bytes.size
-  claim bytes.load_be64(at) == big_endian(bytes[at..at + 8])
-
-  unfold big_endian(bytes[at..at + 8]) 9
 }
 
 // Group k of some decimal digits, counting from the last.
@@ -71,23 +62,14 @@ proof fn groups_spell(groups: [u64], digits: [u8]) {
 
   if groups.size > 0 {
     start = max(digits.size - 19, 0)
-    prove every k in 0..groups.size - 1 { group_at(digits[..start], k) == group_at(digits, k + 1) }
     groups_spell(groups[1..], digits[..start])
     split_digits(digits, start, 10)
-    prove groups[0] == value_of_digits(digits[start..], 10)
     prove Int(10).power(19) == decimal.group_base
   }
 }
 
 spec fn are_lowercase_hex(digits: [u8]) -> Bool {
   every c in digits { c is '0'..='9' | 'a'..='f' }
-}
-
-proof fn digit_follows(n: Int, c: u8) {
-  require n >= 0, c is '0'..='9' | 'a'..='f'
-  claim hex_digits(16 * n + digit_of(c)) == if n == 0 { [c] } else { hex_digits(n) + [c] }
-
-  prove "0123456789abcdef"[digit_of(c)] == c by { cases digit_of(c) }
 }
 
 proof fn digits_follow(n: Int, digits: [u8]) {
@@ -98,11 +80,6 @@ proof fn digits_follow(n: Int, digits: [u8]) {
   if digits.size > 0 {
     last = digits.size - 1
     digits_follow(n, digits[..last])
-    above = n * Int(16).power(last) + value_of_digits(digits[..last], 16)
-    prove above > 0
-    prove n * Int(16).power(digits.size) + value_of_digits(digits, 16)
-      == 16 * above + digit_of(digits[last])
-    digit_follows(above, digits[last])
   }
 }
 
@@ -113,23 +90,14 @@ proof fn one_spelling(digits: [u8]) {
   claim hex_digits(value_of_digits(digits, 16)) == digits
 
   last = digits.size - 1
-  if last > 0 {
-    prove 1 << (4 * last) == 16 * (1 << (4 * (last - 1)))
-    one_spelling(digits[..last])
-  }
-
-  digit_follows(value_of_digits(digits[..last], 16), digits[last])
+  if last > 0 { one_spelling(digits[..last]) }
 }
 
 proof fn limb_is_16_digits(count: Int) {
   require count >= 0
   claim Int(16).power(16 * count) == weight(count)
 
-  if count > 0 {
-    limb_is_16_digits(count - 1)
-    power_of_sum(16, 16 * (count - 1), 16)
-    prove Int(16).power(16) == 1 << 64
-  }
+  if count > 0 { limb_is_16_digits(count - 1) }
 }
 
 // The lowest `count` limbs are written with all their digits, after those of the limbs above.

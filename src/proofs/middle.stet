@@ -112,12 +112,7 @@ proof fn one_more_block(
     == quarters(before, cross, half, at, sign, carried_in)
 
   prove product[..half] == before[..half] and product[3 * half..] == before[3 * half..]
-  prove product[half..half + at] == before[half..half + at]
   prove product[2 * half..2 * half + at] == before[2 * half..2 * half + at]
-  prove product[half + end..2 * half] == before[half + end..2 * half]
-  prove product[2 * half + end..3 * half] == before[2 * half + end..3 * half]
-  prove product[end..half] == before[end..half]
-  prove product[min(3 * half + end, product.size)..] == before[min(3 * half + end, product.size)..]
   prove low_terms(product, cross, half, end, half, sign)
     == low_terms(before, cross, half, end, half, sign)
   prove high_terms(product, cross, half, end, half, sign)
@@ -129,8 +124,6 @@ proof fn one_more_block(
   weights_multiply(at, end - at)
   now = quarters(product, cross, half, end, sign, carries)
   was = quarters(before, cross, half, at, sign, carried_in)
-  unfold quarters(product, cross, half, end, sign, carries)
-  unfold quarters(before, cross, half, at, sign, carried_in)
   prove now.0 == was.0, now.3 == was.3
   prove now.1 == was.1 by {
     (block, rest) = (
@@ -168,7 +161,6 @@ proof fn in_quarters(product: [u64], half: Int) {
     half,
   )
 
-  split_at(product, 3 * half)
   split_at(product[..3 * half], 2 * half)
   split_at(product[..2 * half], half)
 }
@@ -191,11 +183,7 @@ proof fn at_start(
   (q2, q3) = (value(product[2 * half..3 * half]), value(product[3 * half..]))
   low = low_terms(product, cross, half, 0, half, sign)
   high = high_terms(product, cross, half, 0, half, sign)
-  prove quarters(product, cross, half, 0, sign, carries) == (q0, low, high, q3) by {
-    unfold quarters(product, cross, half, 0, sign, carries)
-  }
 
-  prove low == q1 + q2 + q0 + signed(cross[..half], sign)
   prove high == q1 + q2 + q3 + signed(cross[half..], sign)
   prove low + high * weight(half)
       == q1 + q2 * weight(half) + term(product, cross, half, is_negative) by {
@@ -214,9 +202,6 @@ proof fn at_end(product: [u64], cross: [u64], half: Int, sign: u64, carries: Car
   claim joined(quarters(product, cross, half, half, sign, carries), half)
     == value(product) + carries.low(sign) * weight(2 * half) + carries.high(sign) * weight(3 * half)
 
-  unfold quarters(product, cross, half, half, sign, carries)
-  prove low_terms(product, cross, half, half, half, sign) == 0
-  prove high_terms(product, cross, half, half, half, sign) == 0
   in_quarters(product, half)
   weights_multiply(half, half)
   weights_multiply(half, 2 * half)
@@ -237,9 +222,6 @@ proof fn wraps_at_top(before: [u64], after: [u64], at: Int, amount: Int) {
   claim value(after)
     == value(before) + amount * weight(at) + wraps(before, after, at, amount) * weight(after.size)
 
-  unfold wraps(before, after, at, amount)
-  prove value(after[at..])
-    == value(before[at..]) + amount + wraps(before, after, at, amount) * weight(after.size - at)
   split_at(before, at)
   split_at(after, at)
   weights_multiply(at, after.size - at)

@@ -45,7 +45,6 @@ proof fn halves_join(a: [u64], b: [u64], half: Int, x: Int, x_sign: Sign, y: Int
   product_fits(a, b)
   weight_grows(a.size - half, half)
   weights_multiply(half, half)
-  prove high <= value(a[half..]) * (weight(half) - 1) <= (weight(half) - 1) * (weight(half) - 1)
 }
 
 spec fn limb_of(number: [u64], at: Int, padding: u64) -> u64 {
@@ -72,10 +71,6 @@ proof fn one_more_sum(
   require sum[from + at] + carry_out * (1 << 64) == x + y + carry_in
   claim value(sum[from..from + at + 1]) + carry_out * weight(at + 1)
     == value(before[from..from + at]) + carry_in * weight(at) + x * weight(at) + y * weight(at)
-
-  prove sum[from..][..at] == before[from..from + at]
-
-  one_more_limb(sum[from..], at)
 }
 
 // The limbs that `join` works out are the whole answer, however much was carried out of them.
@@ -97,7 +92,6 @@ proof fn sum_is_joined(
   claim if 0 <= total < weight(sum.size) { value(sum) == total }
 
   whole = low[..half] + upper
-  prove whole[..half] == low[..half] and whole[half..] == upper
   split_at(low, half)
   split_at(whole, half)
   split_at(sum, half)
