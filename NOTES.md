@@ -13,6 +13,8 @@
 5. I'm never told that recursion pays at a size where it wasn't measured to be reliably faster. A
    size that was too noisy to tell is flagged.
 6. Saving and merging reports loses no run, and counts none twice.
+7. The hybrid splits at exactly its threshold, and plain Karatsuba down to single limbs.
+8. `verify` multiplies the numbers that were written, and prints exactly those and their product.
 
 ## Other rules
 - Sizes and thresholds are sorted, and each is used once. They're from 1 to 2^46, above which no
@@ -23,6 +25,8 @@
 - `--seed` repeats a run's operands. A saved report has the seed of each run.
 - In the table, `-` means that no run timed that threshold at that size, and `?` that the calls were
   too short for the clock. That counts as too noisy.
+- The odds for `faster` and `slower` are estimated cautiously. From 23 rounds, a verdict may take
+  one more round's win than the exact odds would.
 - A noisy size above the answer is flagged, but doesn't move the answer.
 - Merged runs may have different sizes and thresholds. A run with more rounds weighs more, and two
   runs are the same run only if their seeds and all their timings are equal.
