@@ -41,3 +41,9 @@ test "a build's noisy sizes are flagged beside its crossover" {
     "Baseline, 1 run: Recursion is reliably faster from 16 limbs.\nThe timings were too noisy to tell at 8 limbs."
   )
 }
+
+test "the runs that one build has beyond the other's number still count" {
+  current = build(6, 50.0) + build(14, 120.0)
+  line = line_for(text(build(6, 60.0), current), "16 limbs, threshold 8")
+  expect line.contains("2.00x slower")
+}
