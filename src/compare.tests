@@ -47,3 +47,38 @@ test "the runs that one build has beyond the other's number still count" {
   line = line_for(text(build(6, 60.0), current), "16 limbs, threshold 8")
   expect line.contains("2.00x slower")
 }
+
+type RunCount = Int where 1 <= it <= 24
+
+// Puts a run with these rows at each of the places, which wrap around.
+fn scatter(edit all_runs: List<Run>, places: [u8], rows: [runs.Row]) {
+  for place in places {
+    all_runs.insert(Int(place) % (all_runs.size + 1), Run { seed: all_runs.size, rows })
+  }
+}
+
+test "a change is what most runs show, however many each build has, and in whatever order" (
+  steady_count: RunCount,
+  changed_count: RunCount,
+  stray_places: List<u8>,
+  gap_places: List<u8>,
+) {
+  (usual_ns, stray_ns) = each((120.0, 30.0), (30.0, 120.0))
+  var steady = build(steady_count, 60.0), changed = build(changed_count, usual_ns)
+
+  // Under a fifth of the runs point the other way, and others didn't time this size.
+  strays = stray_places.first_items((changed_count - 1) / 4)
+  scatter(edit changed, strays, [row(16, [(8, [stray_ns])])])
+  scatter(edit changed, gap_places.first_items(8), [row(32, [])])
+
+  is_current = each(true, false)
+  output = if is_current { text(steady, changed) } else { text(changed, steady) }
+  line = line_for(output, "16 limbs, threshold 8")
+  expect line.contains(
+    if (usual_ns > 60.0) == is_current { "2.00x slower" } else { "2.00x faster" }
+  )
+
+  has_too_few = min(steady_count, changed_count + strays.size) < 6
+  expect output.contains("No change can be clear") == has_too_few
+  if has_too_few or strays.is_empty() { expect line.contains("not clear") == has_too_few }
+}
