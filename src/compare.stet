@@ -6,14 +6,25 @@ import ./report
 import ./runs { Run }
 import ./summary
 
+// For the name of each method at each size, its times in every run that has them.
+type Cases = Map<Text, List<timing.Case>>
+
 // The two builds never shared a round, and all the times of a run drift together. So here a whole
 // run counts as one observation, where a report's own verdicts count each round.
 pub fn text(baseline: [Run], current: [Run]) -> Text {
   proved require runs.are_distinct(baseline), runs.are_distinct(current)
 
-  var output = timing.compare_runs(baseline.map(timing_report), current.map(timing_report))
+  (before, after) = (cases_of(baseline), cases_of(current))
+  var output = timing.compare_runs(matched(before, after), matched(after, before))
   output.add("\n\n{headline("Baseline", baseline)}{headline("Current", current)}")
-  if min(baseline.size, current.size) < contest.min_rounds {
+
+  run_counts =
+    before.filter_map((name, own) => after.get(name).map(other => (own.size, other.size)))
+  if run_counts.any(((own, other)) => own != other) {
+    output.add("Where one build has more runs, consecutive ones count as one, by their median.\n")
+  }
+
+  if run_counts.any(((own, other)) => min(own, other) < contest.min_rounds) {
     output.add("No change can be clear with fewer than {contest.min_rounds} runs of each build.\n")
   }
 
@@ -28,14 +39,32 @@ fn headline(build: Str, all_runs: [Run]) -> Text {
   "{build}, {run_count}: {report.conclusion(sizes)}\n{report.noise_warning(sizes)}"
 }
 
-fn timing_report(run: Run) -> timing.Report {
-  var cases = List<timing.Case>()
-  for row in run.rows {
-    cases.push(row.schoolbook.to_case(case_name(row.limbs, :schoolbook)))
-    for (method, times) in row.rivals() { cases.push(times.to_case(case_name(row.limbs, method))) }
+fn cases_of(all_runs: [Run]) -> Cases {
+  var cases = Cases()
+  for run in all_runs {
+    for row in run.rows {
+      for (method, times) in [(Method.schoolbook, row.schoolbook)] + row.rivals() {
+        name = "{row.limbs} limbs, {method.label()}"
+        cases.get_or_insert(name, []).push(times.to_case(name))
+      }
+    }
   }
 
-  timing.Report { cases }
+  cases
 }
 
-fn case_name(limbs: Int, method: Method) -> Text { "{limbs} limbs, {method.label()}" }
+// The library compares two builds' runs in pairs, and ignores any that have no partner. So a case's
+// runs are gathered into as many groups as the other build has runs, with a report for each group.
+fn matched(own: Cases, other: Cases) -> List<timing.Report> {
+  var reports = List<timing.Report>()
+  for name, timed in own {
+    count = min(timed.size, other.get(name)?.size else timed.size)
+    reports.grow_to(count, timing.Report { cases: [] })
+    for i in 0..count {
+      group = timed[i * timed.size / count..(i + 1) * timed.size / count]
+      reports[i].cases.push(timing.Case { ..group[0], samples_ns: group.map(run => run.median()) })
+    }
+  }
+
+  reports
+}

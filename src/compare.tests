@@ -19,6 +19,7 @@ test "a slower build is shown, along with its crossover" {
 
     Baseline, 6 runs: Recursion is reliably faster from 16 limbs.
     Current, 7 runs: No size was found from which recursion is reliably faster.
+    Where one build has more runs, consecutive ones count as one, by their median.
 
     """)
 }
@@ -68,7 +69,7 @@ test "a change is what most runs show, however many each build has, and in whate
 
   // Under a fifth of the runs point the other way, and others didn't time this size.
   strays = stray_places.first_items((changed_count - 1) / 4)
-  scatter(edit changed, strays, [row(16, [(8, [stray_ns])])])
+  scatter(edit changed, strays, build(1, stray_ns)[0].rows)
   scatter(edit changed, gap_places.first_items(8), [row(32, [])])
 
   is_current = each(true, false)
@@ -77,6 +78,8 @@ test "a change is what most runs show, however many each build has, and in whate
   expect line.contains(
     if (usual_ns > 60.0) == is_current { "2.00x slower" } else { "2.00x faster" }
   )
+
+  expect output.contains("count as one") == (steady_count != changed_count + strays.size)
 
   has_too_few = min(steady_count, changed_count + strays.size) < 6
   expect output.contains("No change can be clear") == has_too_few
