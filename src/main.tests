@@ -1,7 +1,7 @@
 // These tests run the real main on a simulated machine.
 import server/scenarios {
-  CommandResult, becomes_true, check_all_or_nothing, check_concurrent, read_file, run_command,
-  start_command, write_file,
+  CommandResult, becomes_true, check_all_or_nothing, check_concurrent, main_host, read_file,
+  run_command, start_command, write_file,
 }
 import sim
 import ./made_up { row }
@@ -146,6 +146,17 @@ test "a report is printed even if it can't be saved" with scenarios {
     result = run_command("merge a b --save missing/both")
     expect result.exit_code == 3 and result.stderr.contains("the report wasn't saved")
     expect result.stdout == run_command("merge a b").stdout
+  })
+}
+
+test "a merged report is printed even if --save is in a folder that can't be searched"
+    with scenarios {
+  with_tool(() => {
+    write_file("private/other", "")
+    main_host().edit_disk(disk => disk.denied.push("private/both"))
+    result = run_command("merge a b --save private/both")
+    expect result.stdout == run_command("merge a b").stdout
+    expect result.exit_code == 3 and result.stderr.contains("the report wasn't saved")
   })
 }
 
