@@ -74,6 +74,8 @@ fn print(text: Str) {
 spec fn decoded_runs() -> [Run] { saved.decode.calls.flat_map(call => call.result else []) }
 
 fn load_runs(reports: [cli.File]) -> List<Run> {
+  claim if fails { fails :bad_input(_) }
+
   // It decodes each report, and returns all of their runs and no others, once each.
   claim before io.read(path) {
     io.read.calls.size < reports.size and path == reports[io.read.calls.size].path()
@@ -110,6 +112,7 @@ fn save_and_print(all_runs: [Run], output: Path?) {
   proved require runs.are_distinct(all_runs)
   claim before io.save(_, contents) { saved.decode(contents) == all_runs }
   claim if succeeds and output is not none { io.save returned _ }
+  claim if not fails :bad_input(_) { print called }
 
   text = report.text(summary.summarize(all_runs))
   if output is some(path) {
@@ -139,6 +142,9 @@ fn run_merge(reports: [cli.File], options: Merge) {
   claim before save_and_print(merged, _) {
     last load_runs returned loaded and identical(merged, loaded)
   }
+
+  // A failed save never keeps the report from being printed.
+  claim if not fails :bad_input(_) { print called }
 
   all_runs = load_runs(reports)
 

@@ -160,6 +160,42 @@ test "a merged report is printed even if --save is in a folder that can't be sea
   })
 }
 
+table Saving | arguments: Str {
+  measure    | "measure -s 4 -t 4 --rounds 6 --seed 1"
+  merge      | "merge a b"
+}
+
+table Obstacle   | path: Str {
+  missing_folder | "missing/new"
+  under_a_file   | "numbers/new"
+  folder         | "private"
+  denied         | "private/new"
+  full_disk      | "new"
+  failing_disk   | "new"
+}
+
+// Returns a command whose save will fail.
+fn obstructed(saving: Saving, obstacle: Obstacle) -> Text {
+  write_file("private/other", "")
+  main_host().edit_disk(disk => match obstacle {
+    :denied => disk.denied.push(obstacle.path)
+    :full_disk => disk.free_bytes = 0
+    :failing_disk => disk.write_errors_one_in = 1
+    :missing_folder | :under_a_file | :folder => {}
+  })
+
+  "{saving.arguments} --save {obstacle.path}"
+}
+
+test "whatever prevents a save, the user is told, and still gets the report" with scenarios {
+  (saving, obstacle) = (each(Saving.all), each(Obstacle.all))
+  with_tool(() => {
+    result = run_command(obstructed(saving, obstacle))
+    expect result.stdout == run_command(saving.arguments).stdout
+    expect result.exit_code == 3 and result.stderr.contains("the report wasn't saved")
+  })
+}
+
 test "a report is saved even if nobody reads the output" with scenarios {
   with_tool(() => {
     process = start_command("merge a b --save both")
