@@ -107,8 +107,19 @@ fn load_runs(reports: [cli.File]) -> List<Run> {
   saved.distinct_runs(all_runs)
 }
 
+fn save(all_runs: [Run], path: Path, inputs: [cli.File]) {
+  // Two merges into the same input at once would lose the runs of one of them.
+  for file in inputs {
+    if io.is_same_file(file.path(), path) {
+      fail Failure.bad_input("--save names one of the reports to merge")
+    }
+  }
+
+  io.save(path, saved.encode(all_runs))
+}
+
 // Measuring takes a while, so a failed save still prints, and a closed pipe can't prevent the save.
-fn save_and_print(all_runs: [Run], output: Path?) {
+fn save_and_print(all_runs: [Run], output: Path?, inputs: [cli.File] = []) {
   proved require runs.are_distinct(all_runs)
   claim before io.save(_, contents) { saved.decode(contents) == all_runs }
   claim if succeeds and output is not none { io.save returned _ }
@@ -116,7 +127,7 @@ fn save_and_print(all_runs: [Run], output: Path?) {
 
   text = report.text(summary.summarize(all_runs))
   if output is some(path) {
-    io.save(path, saved.encode(all_runs)) catch e {
+    save(all_runs, path, inputs) catch io.Error(e) {
       print(text)
       fail Failure.write_failed("the report wasn't saved: {e}")
     }
@@ -139,29 +150,14 @@ fn run_measure(options: Measure) {
 
 fn run_merge(reports: [cli.File], options: Merge) {
   claim before load_runs(files) { identical(files, reports) }
-  claim before save_and_print(merged, _) {
+  claim before save_and_print(merged, _, _) {
     last load_runs returned loaded and identical(merged, loaded)
   }
 
   // A failed save never keeps the report from being printed.
   claim if not fails :bad_input(_) { print called }
 
-  all_runs = load_runs(reports)
-
-  // Two merges into the same input at once would lose the runs of one of them.
-  if options.save is some(output) {
-    for file in reports {
-      is_same = io.is_same_file(file.path(), output.path()) catch e {
-        fail Failure.write_failed("{e}")
-      }
-
-      if is_same {
-        fail Failure.bad_input("--save names one of the reports to merge")
-      }
-    }
-  }
-
-  save_and_print(all_runs, options.save?.path())
+  save_and_print(load_runs(reports), options.save?.path(), reports)
 }
 
 type Input { reader: io.Reader, cutter: batches.Cutter, long_batch: List<u8>? = none }
