@@ -205,6 +205,15 @@ test "a report is saved even if nobody reads the output" with scenarios {
   })
 }
 
+test "a failed save is reported even if nobody reads the output" with scenarios {
+  with_tool(() => {
+    process = start_command("merge a b --save missing/both")
+    process.close_output()
+    expect process.wait_for_exit(1m) == 3
+    expect process.stderr().contains("the report wasn't saved")
+  })
+}
+
 test "merging adds up the evidence, and counts each run once" with scenarios {
   with_tool(() => {
     expect run_command("show a").stdout.contains("too noisy to tell at 8, 16 limbs")
