@@ -196,6 +196,22 @@ test "whatever prevents a save, the user is told, and still gets the report" wit
   })
 }
 
+test "the message names all that was lost, and nothing else" with scenarios {
+  (saving, obstacle) = (each(Saving.all), each(Obstacle.all))
+  (is_save_lost, is_output_lost) = (each(true, false), each(true, false))
+  with_tool(() => {
+    process = start_command(
+      if is_save_lost { obstructed(saving, obstacle) } else { "{saving.arguments} --save new" }
+    )
+
+    if is_output_lost { process.close_output() }
+    expect process.wait_for_exit(1m) == if is_save_lost or is_output_lost { 3 } else { 0 }
+    expect (read_file("new") is none) == is_save_lost
+    expect process.stderr().contains("the report wasn't saved") == is_save_lost
+    expect process.stderr().contains("the output is incomplete") == is_output_lost
+  })
+}
+
 test "a report is saved even if nobody reads the output" with scenarios {
   with_tool(() => {
     process = start_command("merge a b --save both")
