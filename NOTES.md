@@ -32,7 +32,7 @@
   runs are the same run only if their seeds and all their timings are equal.
 - A report doesn't record its machine or build, so it's up to the user to merge like with like.
 - `--save` replaces its file whole or not at all. `merge` refuses to save over one of its inputs.
-  If the save fails, the report is still printed.
+  If the save fails, the report is still printed. If both fail, the message says so of both.
 - Noisy sizes, a missing answer and a slower build all exit with 0.
 - `verify` stops at the first bad line, after printing the products of the lines before it.
 - `verify` prints a line's product without waiting for more input. It may read and multiply lines

@@ -128,8 +128,12 @@ fn save_and_print(all_runs: [Run], output: Path?, inputs: [cli.File] = []) {
   text = report.text(summary.summarize(all_runs))
   if output is some(path) {
     save(all_runs, path, inputs) catch io.Error(e) {
-      print(text)
-      fail Failure.write_failed("the report wasn't saved: {e}")
+      unsaved = "the report wasn't saved: {e}"
+      print(text) catch :write_failed(unprinted) {
+        fail Failure.write_failed("{unsaved}, and {unprinted}")
+      }
+
+      fail Failure.write_failed(unsaved)
     }
   }
 
