@@ -19,3 +19,6 @@ expect_line out '^Recursion is reliably faster from 2048 limbs\.$'
 "$PROGRAM" compare run1 all > out
 expect_line out '^2048 limbs, threshold 32 .* not clear'
 expect_line out '^Current, 6 runs: Recursion is reliably faster from 2048 limbs\.$'
+
+# --time sets how long it takes, whatever --rounds says. This needs under a second.
+timeout 30 "$PROGRAM" measure --sizes 24 --rounds 1000000000 --time 10ms > out
