@@ -22,3 +22,13 @@ expect_line out '^Current, 6 runs: Recursion is reliably faster from 2048 limbs\
 
 # --time sets how long it takes, whatever --rounds says. This needs under a second.
 timeout 30 "$PROGRAM" measure --sizes 24 --rounds 1000000000 --time 10ms > out
+
+for time in 1us 1ms 20ms; do
+  for rounds in 6 1000 1000000 1000000000 9223372036854775807; do
+    timeout 30 "$PROGRAM" measure --sizes 1,24,2048 --thresholds 32 --time $time --rounds $rounds \
+      --save paced > out || { echo "--time $time --rounds $rounds ended with $?"; exit 1; }
+
+    # However short the time, each of the nine timings has the six rounds that a verdict needs.
+    test "$(grep -oE '"rounds_ns":\[([^],]+,){5}' paced | wc -l)" -eq 9
+  done
+done
