@@ -22,6 +22,8 @@
 - There is no smaller limit, so an absurd size or range runs until memory or patience gives out.
 - With operands of different sizes, the threshold applies to the shorter one.
 - Timings leave out allocation. Both operands have exactly the size that's shown.
+- A method stops after about twice `--time`, but not before six rounds. So it may have fewer rounds
+  than `--rounds` asks for, and then only more time gives it more.
 - `--seed` repeats a run's operands. A saved report has the seed of each run.
 - In the table, `-` means that no run timed that threshold at that size, and `?` that the calls were
   too short for the clock. That counts as too noisy.

@@ -1,6 +1,7 @@
 // Checks and times every method on random operands.
 import random
 import extra/timing
+import ./contest
 import ./counts { Count }
 import ./karatsuba
 import ./method { Method, all_methods }
@@ -30,7 +31,7 @@ pub fn measure_size(size: Count, thresholds: [Count], seed: Int, options: timing
   var scratch = List.filled(karatsuba.scratch_size(size, size), u64(0))
   inputs = timing.inputs(pairs)
   cases = all_methods(thresholds).map(method => (method.label(), method))
-  report = timing.run(options, (edit bench) => {
+  report = timing.run(fit_rounds(options), (edit bench) => {
     for (name, method) in cases {
       bench.time(name, inputs, ((a, b)) => {
         method.multiply(edit product, a.limbs, b.limbs, edit scratch)
@@ -48,6 +49,13 @@ pub fn measure_size(size: Count, thresholds: [Count], seed: Int, options: timing
       times: times_of(report, :hybrid(threshold)),
     }),
   }
+}
+
+// The library goes through every round, even once all the methods are out of time. A pass over the
+// pairs takes over a microsecond, so more rounds than this would be empty ones.
+fn fit_rounds(options: timing.Options) -> timing.Options {
+  most = max(options.time_per_case.micros(), contest.min_rounds)
+  timing.Options { ..options, rounds: min(options.rounds, most) }
 }
 
 // A seed gives the same operands for a size, whichever other sizes are measured.

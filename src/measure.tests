@@ -16,3 +16,8 @@ test "every threshold is timed, even one above the size" {
   expect row.hybrids.map(hybrid => hybrid.threshold) == [4, 12, 40]
   expect row.rivals().all(((_, times)) => times.rounds_ns.size == row.schoolbook.rounds_ns.size)
 }
+
+test "the rounds that fit in the time are all kept" {
+  options = timing.Options { time_per_case: 100ms, rounds: each(6, 100, 100_000) }
+  expect fit_rounds(options) == options
+}
