@@ -107,6 +107,7 @@ fn load_runs(reports: [cli.File]) -> List<Run> {
   saved.distinct_runs(all_runs)
 }
 
+// `inputs` are the reports that the runs came from.
 fn save(all_runs: [Run], path: Path, inputs: [cli.File]) {
   // Two merges into the same input at once would lose the runs of one of them.
   for file in inputs {
@@ -123,7 +124,15 @@ fn save_and_print(all_runs: [Run], output: Path?, inputs: [cli.File] = []) {
   proved require runs.are_distinct(all_runs)
   claim before io.save(_, contents) { saved.decode(contents) == all_runs }
   claim if succeeds and output is not none { io.save returned _ }
+
+  // What's printed is the report of all of these runs.
   claim if not fails :bad_input(_) { print called }
+  claim before summary.summarize(summarized) { identical(summarized, all_runs) }
+  claim before report.text(sizes) {
+    last summary.summarize returned found and identical(sizes, found)
+  }
+
+  claim before print(printed) { last report.text returned made and printed == made }
 
   text = report.text(summary.summarize(all_runs))
   if output is some(path) {
@@ -157,6 +166,8 @@ fn run_merge(reports: [cli.File], options: Merge) {
   claim before save_and_print(merged, _, _) {
     last load_runs returned loaded and identical(merged, loaded)
   }
+
+  claim if succeeds and options.save is not none { io.save returned _ }
 
   // A failed save never keeps the report from being printed.
   claim if not fails :bad_input(_) { print called }
