@@ -1,6 +1,16 @@
 # Notes
 
 ## Open questions
+- Should "reliably faster" allow for how many thresholds and sizes were tried? Today one lucky
+  threshold makes a size `faster`, and noisy sizes above it don't move the answer. On made-up
+  timings with the default options, 30% noise and no real difference, half of the reports name an
+  answer, beside the warning about noise. Stricter odds would need more than the six rounds that
+  large sizes get. Or the answer could need the next size to be `faster` too.
+- Should each merged run weigh the same? Today each round does, so one run of 1,000 rounds that was
+  faster outvotes three of 100 that were slower, and nothing says that they disagreed.
+- Should a report record its machine and build? Today `merge` mixes any reports without a warning,
+  and `compare` accepts a run that's in both of its files.
+- Should `measure --save` refuse a file that exists? Today it replaces it, even a merged report.
 - SPEC.md says that verify mode "multiplies numbers read from a file and prints them". That could
   mean the products alone. It prints both operands and the product.
 - SPEC.md doesn't define "reliably faster" or "too noisy". README.md gives the definitions in use.
@@ -35,7 +45,10 @@
 - A report doesn't record its machine or build, so it's up to the user to merge like with like.
 - `--save` replaces its file whole or not at all. `merge` refuses to save over one of its inputs.
   If the save fails, the report is still printed. If both fail, the message says so of both.
+- `compare` counts every run of both builds. Where it groups one build's runs, the table's best
+  time, spread and number of runs are those of the groups.
 - Noisy sizes, a missing answer and a slower build all exit with 0.
+- A line of `verify`'s input ends with LF or CR LF. A lone CR is a space, and doesn't end a comment.
 - `verify` stops at the first bad line, after printing the products of the lines before it.
 - `verify` prints a line's product without waiting for more input. It may read and multiply lines
   beyond a bad one, but prints none of them.
