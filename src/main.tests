@@ -4,7 +4,7 @@ import server/scenarios {
   run_command, start_command, write_file,
 }
 import sim
-import ./made_up { row }
+import ./made_up { repeating, row }
 import ./plain
 import ./samples { any_word }
 
@@ -262,9 +262,142 @@ test "compare takes the baseline first" with scenarios {
   })
 }
 
+// Schoolbook takes 1000 ns, and the hybrid repeats these times.
+table Pace | pattern: List<F64> {
+  win      | [800.0]
+  loss     | [1250.0]
+  tie      | [1000.0]
+  noise    | [625.0, 1600.0]
+}
+
+fn paced_run(seed: Int, sizes: [(counts.Count, Pace)], rounds: Size = 6) -> Run {
+  rows = sizes.map(((limbs, pace)) => runs.Row {
+    limbs,
+    schoolbook: repeating([1000.0], rounds),
+    karatsuba: repeating([2000.0], rounds),
+    hybrids: [runs.Hybrid { threshold: 8, times: repeating(pace.pattern, rounds) }],
+  })
+
+  Run { seed, rows }
+}
+
+// What's printed for paced runs, given the table's rows and the lines below its legend.
+fn paced_report(rows: [Str], findings: [Str]) -> CommandResult {
+  stdout = """
+    limbs  schoolbook  Karatsuba   t=8   recursion
+    {rows.join("\n")}
+
+    Each ratio is how many times as fast as schoolbook a method was. t=N is the hybrid with
+    threshold N, and is in parentheses where the operands are too short for it to recurse.
+
+    {findings.join("\n")}
+
+    """
+  CommandResult { stdout }
+}
+
+fn show_paced(sizes: [(counts.Count, Pace)]) -> CommandResult {
+  write_file("paced", saved.encode([paced_run(1, sizes)]))
+  run_command("show paced")
+}
+
+test "one win among noisy sizes is no answer" with scenarios {
+  rows = [
+    "   16     1000 ns       0.50  1.25   faster",
+    "   24     1000 ns       0.50  1.11   TOO NOISY",
+    "   32     1000 ns       0.50  1.11   TOO NOISY",
+  ]
+  findings = [
+    "No size was found from which recursion is reliably faster. The win at 16 limbs may be luck, so measure again with more sizes.",
+    "The timings were too noisy to tell at 24, 32 limbs. Try more time or more rounds.",
+  ]
+  with_tool(() => {
+    expect show_paced([(16, :win), (24, :noise), (32, :noise)]) == paced_report(rows, findings)
+  })
+}
+
+test "two wins outweigh a noisy size between them" with scenarios {
+  rows = [
+    "    8     1000 ns       0.50  0.80   slower",
+    "   16     1000 ns       0.50  1.25   faster",
+    "   24     1000 ns       0.50  1.11   TOO NOISY",
+    "   32     1000 ns       0.50  1.25   faster",
+  ]
+  findings = [
+    "Recursion is reliably faster from 16 limbs.",
+    "The timings were too noisy to tell at 24 limbs. Try more time or more rounds.",
+  ]
+  with_tool(() => {
+    expect show_paced([(8, :loss), (16, :win), (24, :noise), (32, :win)])
+      == paced_report(rows, findings)
+  })
+}
+
+test "the answer moves up past as many noisy sizes as wins" with scenarios {
+  sizes: List<(counts.Count, Pace)> = [
+    (16, :win),
+    (24, :noise),
+    (32, :noise),
+    (40, :noise),
+    (48, :win),
+    (56, :win),
+  ]
+  rows = [
+    "   16     1000 ns       0.50  1.25   faster",
+    "   24     1000 ns       0.50  1.11   TOO NOISY",
+    "   32     1000 ns       0.50  1.11   TOO NOISY",
+    "   40     1000 ns       0.50  1.11   TOO NOISY",
+    "   48     1000 ns       0.50  1.25   faster",
+    "   56     1000 ns       0.50  1.25   faster",
+  ]
+  findings = [
+    "Recursion is reliably faster from 48 limbs.",
+    "The timings were too noisy to tell at 24, 32, 40 limbs. Try more time or more rounds.",
+  ]
+  with_tool(() => { expect show_paced(sizes) == paced_report(rows, findings) })
+}
+
+test "a win below a loss doesn't support the one above it" with scenarios {
+  rows = [
+    "    8     1000 ns       0.50  1.25   faster",
+    "   12     1000 ns       0.50  0.80   slower",
+    "   16     1000 ns       0.50  1.00   even",
+    "   20     1000 ns       0.50  1.25   faster",
+  ]
+  findings = [
+    "No size was found from which recursion is reliably faster. The win at 20 limbs may be luck, so measure again with more sizes.",
+  ]
+  with_tool(() => {
+    expect show_paced([(8, :win), (12, :loss), (16, :tie), (20, :win)])
+      == paced_report(rows, findings)
+  })
+}
+
+test "compare gives no answer for a build with one win" with scenarios {
+  stdout = """
+                            a call     best  spread  runs  since the earlier build
+    16 limbs, schoolbook   1.00 us  1.00 us       -     1  not clear (1.00x faster), was 1.00 us
+    16 limbs, Karatsuba    2.00 us  2.00 us       -     1  not clear (1.00x faster), was 2.00 us
+    16 limbs, threshold 8   800 ns   800 ns       -     1  not clear (1.25x faster), was 1.00 us
+    32 limbs, schoolbook   1.00 us  1.00 us       -     1  not clear (1.00x faster), was 1.00 us
+    32 limbs, Karatsuba    2.00 us  2.00 us       -     1  not clear (1.00x faster), was 2.00 us
+    32 limbs, threshold 8   800 ns   800 ns       -     1  not clear (1.00x faster), was 800 ns
+
+    Baseline, 1 run: No size was found from which recursion is reliably faster. The win at 32 limbs may be luck, so measure again with more sizes.
+    Current, 1 run: Recursion is reliably faster from 16 limbs. It wasn't tried on fewer, so it may pay sooner.
+    No change can be clear with fewer than 6 runs of each build.
+
+    """
+  with_tool(() => {
+    write_file("old", saved.encode([paced_run(1, [(16, :tie), (32, :win)])]))
+    write_file("new", saved.encode([paced_run(2, [(16, :win), (32, :win)])]))
+    expect run_command("compare old new") == CommandResult { stdout }
+  })
+}
+
 test "extreme timings in a report don't crash the tool" with scenarios {
   (x, y) = (each(0.0, 5e-324, 1.7e308), each(0.0, 5e-324, 1.7e308))
-  times = runs.Times { ..made_up.repeating([x, y, y]), overhead_ns: 0.0 }
+  times = runs.Times { ..repeating([x, y, y]), overhead_ns: 0.0 }
   extreme = runs.Row { ..row(8, [(8, [y, x])]), schoolbook: times }
   with_tool(() => {
     write_file("extreme", saved.encode([Run { seed: 0, rows: [extreme] }]))
