@@ -84,6 +84,13 @@ pub fn conclusion(sizes: [SizeSummary]) -> Text {
       and result.starts_with("Recursion is reliably faster from {sizes[at].limbs} limbs.")
   }
 
+  // An answer never rests on one size, or on sizes that were noisy as often as they were faster.
+  claim if summary.crossover(sizes.map(size => size.recursion())) is some(at) {
+    wins = sizes[at..].count(size => size.has_split(:faster))
+    unclear = sizes[at..].count(size => size.has_split(:noisy) and not size.has_split(:faster))
+    wins >= 2 and wins > unclear
+  }
+
   outcomes = sizes.map(size => size.recursion())
   at = summary.crossover(outcomes) else return no_answer
 

@@ -37,3 +37,41 @@ test "the conclusion says when the crossover may be outside what was tried" {
   expect conclusion(summary_of([row(8, [(8, [200.0])])]))
     == "No size was found from which recursion is reliably faster."
 }
+
+// The conclusion that README.md describes, where the size at position i has i + 2 limbs.
+fn plain_conclusion(verdicts: [Outcome?]) -> Text {
+  unbeaten = List.filled_by(verdicts.size, at => at).filter(at => {
+    verdicts[at] == :faster and not verdicts[at..].has(:even) and not verdicts[at..].has(:slower)
+  })
+
+  for at in unbeaten {
+    wins = verdicts[at..].count(verdict => verdict == :faster)
+    if wins < 2 or wins <= verdicts[at..].count(verdict => verdict == :noisy) { continue }
+    answer = "Recursion is reliably faster from {at + 2} limbs."
+    if verdicts[..at].any(verdict => verdict is not none) { return answer }
+    return "{answer} It wasn't tried on fewer, so it may pay sooner."
+  }
+
+  none_found = "No size was found from which recursion is reliably faster."
+  at = unbeaten.first() else return none_found
+  "{none_found} The win at {at + 2} limbs may be luck, so measure again with more sizes."
+}
+
+fn size_with(limbs: Count, verdict: Outcome?) -> SizeSummary {
+  var scores = Map<Method, contest.Score>()
+  if verdict is some(outcome) {
+    scores[:hybrid(2)] = contest.Score { outcome, speedup: none }
+  }
+
+  SizeSummary { limbs, schoolbook_ns: 100.0, scores }
+}
+
+test "the conclusion is the one described, for all the verdicts of up to seven sizes" {
+  choices: List<Outcome?> = [none, :faster, :noisy, :even, :slower]
+  count = each(0..=7)
+  for code in 0..choices.size.pow(count) {
+    verdicts = List.filled_by(count, at => choices[code / choices.size.pow(at) % choices.size])
+    sizes = List.filled_by(count, at => size_with(at + 2, verdicts[at]))
+    expect (verdicts, conclusion(sizes)) == (verdicts, plain_conclusion(verdicts))
+  }
+}
