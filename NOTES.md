@@ -1,11 +1,6 @@
 # Notes
 
 ## Open questions
-- Should "reliably faster" allow for how many thresholds and sizes were tried? Today one lucky
-  threshold makes a size `faster`, and noisy sizes above it don't move the answer. On made-up
-  timings with the default options, 30% noise and no real difference, half of the reports name an
-  answer, beside the warning about noise. Stricter odds would need more than the six rounds that
-  large sizes get. Or the answer could need the next size to be `faster` too.
 - Should each merged run weigh the same? Today each round does, so one run of 1,000 rounds that was
   faster outvotes three of 100 that were slower, and nothing says that they disagreed.
 - Should a report record its machine and build? Today `merge` mixes any reports without a warning,
@@ -25,6 +20,8 @@
 6. Saving and merging reports loses no run, and counts none twice.
 7. The hybrid splits at exactly its threshold, and plain Karatsuba down to single limbs.
 8. `verify` multiplies the numbers that were written, and prints exactly those and their product.
+9. I'm never told that recursion is reliably faster from a size unless at least two sizes from there
+   up were faster, and they outnumber the noisy ones.
 
 ## Other rules
 - Sizes and thresholds are sorted, and each is used once. They're from 1 to 2^46, above which no
@@ -39,7 +36,6 @@
   too short for the clock. That counts as too noisy.
 - The odds for `faster` and `slower` are estimated cautiously. From 23 rounds, a verdict may take
   one more round's win than the exact odds would.
-- A noisy size above the answer is flagged, but doesn't move the answer.
 - Merged runs may have different sizes and thresholds. A run with more rounds weighs more, and two
   runs are the same run only if their seeds and all their timings are equal.
 - A report doesn't record its machine or build, so it's up to the user to merge like with like.

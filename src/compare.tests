@@ -3,7 +3,7 @@ import ./made_up { row }
 fn build(run_count: Size, hybrid_ns: F64) -> List<Run> {
   List.filled_by(run_count, seed => Run {
     seed,
-    rows: [row(8, [(8, [200.0])]), row(16, [(8, [hybrid_ns])])],
+    rows: [row(8, [(8, [200.0])]), row(16, [(8, [hybrid_ns])]), row(24, [(8, [hybrid_ns])])],
   })
 }
 
@@ -37,8 +37,8 @@ test "what only one build measured is listed" {
 }
 
 test "a build's noisy sizes are flagged beside its crossover" {
-  noisy = Run { seed: 0, rows: [row(8, [(8, [50.0, 150.0])]), row(16, [(8, [60.0])])] }
-  expect text([noisy], build(1, 60.0)).contains(
+  rows = [row(8, [(8, [50.0, 150.0])]), row(16, [(8, [60.0])]), row(24, [(8, [60.0])])]
+  expect text([Run { seed: 0, rows }], build(1, 60.0)).contains(
     "Baseline, 1 run: Recursion is reliably faster from 16 limbs.\nThe timings were too noisy to tell at 8 limbs."
   )
 }

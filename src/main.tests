@@ -12,7 +12,12 @@ const numbers = "# a comment\n6 7\r\n\n  0xFFFFFFFFFFFFFFFF\t1844674407370955161
 
 // It takes two of these to have enough rounds.
 fn short_run(seed: Int) -> Run {
-  Run { seed, rows: [row(8, [(8, [200.0])], rounds: 3), row(16, [(8, [50.0])], rounds: 3)] }
+  rows = [
+    row(8, [(8, [200.0])], rounds: 3),
+    row(16, [(8, [50.0])], rounds: 3),
+    row(24, [(8, [50.0])], rounds: 3),
+  ]
+  Run { seed, rows }
 }
 
 fn with_tool(scene: fn()) {
@@ -232,7 +237,7 @@ test "a failed save is reported even if nobody reads the output" with scenarios 
 
 test "merging adds up the evidence, and counts each run once" with scenarios {
   with_tool(() => {
-    expect run_command("show a").stdout.contains("too noisy to tell at 8, 16 limbs")
+    expect run_command("show a").stdout.contains("too noisy to tell at 8, 16, 24 limbs")
     expect run_command("merge a a") == run_command("show a")
     expect run_command("merge a b --save both").stdout.ends_with("faster from 16 limbs.\n")
     expect run_command("merge both b a --save again") == run_command("show both")

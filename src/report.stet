@@ -77,26 +77,49 @@ fn describe(outcome: Outcome?) -> Str {
 }
 
 pub fn conclusion(sizes: [SizeSummary]) -> Text {
-  // It names a size just where one won for good, and a hybrid that splits was faster at that size.
-  claim (result == no_answer) == (summary.crossover(sizes.map(size => size.recursion())) is none)
-  claim if summary.crossover(sizes.map(size => size.recursion())) is some(at) {
+  // It gives an answer just where there is one, and a hybrid that splits was faster at that size.
+  spec verdicts = sizes.map(size => size.recursion())
+  claim result.starts_with(no_answer) == (summary.crossover(verdicts) is none)
+  claim if summary.crossover(verdicts) is some(at) {
     sizes[at].has_split(:faster)
       and result.starts_with("Recursion is reliably faster from {sizes[at].limbs} limbs.")
   }
 
   // An answer never rests on one size, or on sizes that were noisy as often as they were faster.
-  claim if summary.crossover(sizes.map(size => size.recursion())) is some(at) {
+  claim if summary.crossover(verdicts) is some(at) {
     wins = sizes[at..].count(size => size.has_split(:faster))
     unclear = sizes[at..].count(size => size.has_split(:noisy) and not size.has_split(:faster))
     wins >= 2 and wins > unclear
   }
 
-  outcomes = sizes.map(size => size.recursion())
-  at = summary.crossover(outcomes) else return no_answer
+  // With no answer, it names the first unbeaten win as possible luck, and otherwise no size at all.
+  claim (result == no_answer) == (summary.first_unbeaten_win(verdicts) is none)
+  claim if summary.crossover(verdicts) is none
+      and summary.first_unbeaten_win(verdicts) is some(at) {
+    result.starts_with("{no_answer} The win at {sizes[at].limbs} limbs may be luck")
+  }
 
+  outcomes = sizes.map(size => size.recursion())
+  at = summary.crossover(outcomes) else {
+    win = sizes[summary.first_unbeaten_win(outcomes) else return no_answer]
+    return "{no_answer} The win at {win.limbs} limbs may be luck, so measure again with more sizes."
+  }
+
+  proof verdict_counts(sizes[at..], outcomes[at..])
   found = "Recursion is reliably faster from {sizes[at].limbs} limbs."
   is_lowest_tried = outcomes[..at].all(outcome => outcome is none)
   if is_lowest_tried { "{found} It wasn't tried on fewer, so it may pay sooner." } else { found }
+}
+
+// Counting the sizes' verdicts is counting what their hybrids did.
+proof fn verdict_counts(sizes: [SizeSummary], verdicts: [Outcome?]) {
+  require verdicts.size == sizes.size, every at, size in sizes { verdicts[at] == size.recursion() }
+  claim verdicts.count(verdict => verdict is some(:faster))
+    == sizes.count(size => size.has_split(:faster))
+  claim verdicts.count(verdict => verdict is some(:noisy))
+    == sizes.count(size => size.has_split(:noisy) and not size.has_split(:faster))
+
+  if sizes.size > 0 { verdict_counts(sizes[1..], verdicts[1..]) }
 }
 
 pub fn noise_warning(sizes: [SizeSummary]) -> Text {

@@ -32,7 +32,8 @@ test "a report has every kind of row" {
 }
 
 test "the conclusion says when the crossover may be outside what was tried" {
-  expect conclusion(summary_of([row(16, [(32, [100.0])]), row(32, [(32, [50.0])])]))
+  rows = [row(16, [(32, [100.0])]), row(32, [(32, [50.0])]), row(48, [(32, [50.0])])]
+  expect conclusion(summary_of(rows))
     == "Recursion is reliably faster from 32 limbs. It wasn't tried on fewer, so it may pay sooner."
   expect conclusion(summary_of([row(8, [(8, [200.0])])]))
     == "No size was found from which recursion is reliably faster."

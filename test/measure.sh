@@ -1,6 +1,6 @@
 #!/bin/sh
 # Measures, saves, merges and compares on a real clock. The machine may be busy, so this only relies
-# on wide gaps: recursion is nearly twice as slow at 2 limbs, and 5 times as fast at 2,048.
+# on wide gaps: recursion is nearly twice as slow at 2 limbs, and 5 times as fast from 2,048.
 set -eu
 
 expect_line() {
@@ -8,7 +8,8 @@ expect_line() {
 }
 
 for run in 1 2 3 4 5 6; do
-  "$PROGRAM" measure --sizes 2,2048 --thresholds 2,32 --time 50ms --rounds 20 --save "run$run" > out
+  "$PROGRAM" measure --sizes 2,2048,2560 --thresholds 2,32 --time 50ms --rounds 20 \
+    --save "run$run" > out
   "$PROGRAM" show "run$run" | diff - out
 done
 
