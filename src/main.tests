@@ -400,6 +400,65 @@ test "compare gives no answer for a build with one win" with scenarios {
   })
 }
 
+test "one long run doesn't outvote three that disagree" with scenarios {
+  long = paced_run(1, [(16, :win), (32, :win)], rounds: 60)
+  short = [2, 3, 4].map(seed => paced_run(seed, [(16, :loss), (32, :loss)]))
+  rows = [
+    "   16     1000 ns       0.50  1.25   TOO NOISY",
+    "   32     1000 ns       0.50  1.25   TOO NOISY",
+  ]
+  findings = [
+    "No size was found from which recursion is reliably faster.",
+    "The timings were too noisy to tell at 16, 32 limbs. Try more time or more rounds.",
+  ]
+  with_tool(() => {
+    write_file("long", saved.encode([long]))
+    write_file("short", saved.encode(short))
+    expect run_command("merge long short --save all") == paced_report(rows, findings)
+    expect run_command("show all") == paced_report(rows, findings)
+    expect run_command("compare long all").stdout
+      .contains("Current, 4 runs: {findings.join("\n")}\n")
+  })
+}
+
+test "a repeated run disagrees once, and a noisy one not at all" with scenarios {
+  won = [1, 2].map(seed => paced_run(seed, [(16, :win), (32, :win)], rounds: 20))
+  lost = paced_run(3, [(16, :loss), (32, :loss)])
+  too_short = paced_run(4, [(16, :loss), (32, :loss)], rounds: 3)
+  rows = [
+    "   16     1000 ns       0.50  1.25   faster",
+    "   32     1000 ns       0.50  1.25   faster",
+  ]
+  findings = [
+    "Recursion is reliably faster from 16 limbs. It wasn't tried on fewer, so it may pay sooner.",
+  ]
+  with_tool(() => {
+    write_file("won", saved.encode(won))
+    write_file("lost", saved.encode([lost, too_short]))
+    expect run_command("merge won lost lost") == paced_report(rows, findings)
+  })
+}
+
+test "one run against one disputes a win or a loss, but a tie disputes nothing" with scenarios {
+  long = paced_run(1, [(8, :loss), (16, :win), (24, :win), (32, :win)], rounds: 60)
+  short = paced_run(2, [(8, :win), (16, :loss), (24, :tie), (32, :win)])
+  rows = [
+    "    8     1000 ns       0.50  0.80   TOO NOISY",
+    "   16     1000 ns       0.50  1.25   TOO NOISY",
+    "   24     1000 ns       0.50  1.25   faster",
+    "   32     1000 ns       0.50  1.25   faster",
+  ]
+  findings = [
+    "Recursion is reliably faster from 24 limbs.",
+    "The timings were too noisy to tell at 8, 16 limbs. Try more time or more rounds.",
+  ]
+  with_tool(() => {
+    write_file("long", saved.encode([long]))
+    write_file("short", saved.encode([short]))
+    expect run_command("merge long short") == paced_report(rows, findings)
+  })
+}
+
 test "extreme timings in a report don't crash the tool" with scenarios {
   (x, y) = (each(0.0, 5e-324, 1.7e308), each(0.0, 5e-324, 1.7e308))
   times = runs.Times { ..repeating([x, y, y]), overhead_ns: 0.0 }
