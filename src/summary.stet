@@ -26,6 +26,17 @@ pub fn summarize(all_runs: [Run]) -> List<SizeSummary> {
     }
   }
 
+  // However long some runs were, a method is never faster where some found it slower, unless more
+  // found it faster.
+  claim every size in result {
+    every method, score in size.scores {
+      alone = met(all_runs, size.limbs, method).map(contest => contest.score().outcome)
+      if score.outcome == :faster and alone.has(:slower) {
+        alone.count(outcome => outcome == :faster) > alone.count(outcome => outcome == :slower)
+      }
+    }
+  }
+
   pools_of(all_runs).map((limbs, pool) => pool.summary(limbs)).sorted_by(size => size.limbs)
 }
 
@@ -151,6 +162,29 @@ spec fn row_rounds(row: Row, limbs: Count, method: Method) -> [Round] {
 spec fn hybrid_rounds(schoolbook: Times, hybrids: [Hybrid], method: Method) -> [Round] {
   hybrids.flat_map(hybrid => if method == :hybrid(hybrid.threshold) {
     paired(schoolbook, hybrid.times)
+  } else {
+    []
+  })
+}
+
+// A method's contest with schoolbook at one size, in each run that has one.
+spec fn met(all_runs: [Run], limbs: Count, method: Method) -> [Contest] {
+  all_runs.flat_map(run => met_in(run.rows, limbs, method))
+}
+
+spec fn met_in(rows: [Row], limbs: Count, method: Method) -> [Contest] {
+  rows.flat_map(row => row_contests(row, limbs, method))
+}
+
+spec fn row_contests(row: Row, limbs: Count, method: Method) -> [Contest] {
+  if row.limbs != limbs { return [] }
+  if method is :karatsuba { return [Contest(row.schoolbook, row.karatsuba)] }
+  hybrid_contests(row.schoolbook, row.hybrids, method)
+}
+
+spec fn hybrid_contests(schoolbook: Times, hybrids: [Hybrid], method: Method) -> [Contest] {
+  hybrids.flat_map(hybrid => if method == :hybrid(hybrid.threshold) {
+    [Contest(schoolbook, hybrid.times)]
   } else {
     []
   })

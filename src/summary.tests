@@ -78,3 +78,63 @@ test "pooled rounds are too short to tell if they are for any run's clock" {
   both = [run_of([coarse]), run_of([row(16, [(8, [50.0])])])]
   expect summarize(each(both, both.reversed()))[0].recursion() == :noisy
 }
+
+table Pace | pattern: List<F64> {
+  win      | [80.0]
+  loss     | [125.0]
+  tie      | [100.0]
+  noise    | [50.0, 150.0]
+}
+
+table Length | rounds: Size {
+  too_short  | 3
+  short      | 6
+  long       | 90
+}
+
+// One run's length, and how thresholds 4 and 8 did at 16 and at 32 limbs, where it timed them.
+data Plan { length: Length, paces: [[Pace?; 2]; 2] }
+
+fn planned_run(seed: Int, plan: Plan) -> Run {
+  var rows = List<Row>()
+  for at, limbs in [16, 32] {
+    hybrids =
+      [0, 1].filter_map(i => plan.paces[at][i].map(pace => (Count(4 + 4 * i), pace.pattern)))
+    if not hybrids.is_empty() { rows.push(row(limbs, hybrids, plan.length.rounds)) }
+  }
+
+  Run { seed, rows }
+}
+
+// The score that README.md describes, from the times that one threshold had in each run.
+fn plain_score(each_run: [Times]) -> Score {
+  all_rounds = Times { rounds_ns: each_run.flat_map(times => times.rounds_ns), overhead_ns: 1.0 }
+  together = score_alone(all_rounds)
+  wins = each_run.count(times => score_alone(times).outcome == :faster)
+  losses = each_run.count(times => score_alone(times).outcome == :slower)
+  is_disputed = (together.outcome == :faster and losses >= 1 and losses >= wins)
+    or (together.outcome == :slower and wins >= 1 and wins >= losses)
+  if is_disputed { Score { ..together, outcome: :noisy } } else { together }
+}
+
+fn score_alone(times: Times) -> Score {
+  Contest(repeating([100.0], times.rounds_ns.size), times).score()
+}
+
+test "each threshold's score at each size is the one described, for any mix of runs" (
+  plans: List<Plan>,
+) {
+  all_runs = List.filled_by(min(plans.size, 8), seed => planned_run(seed, plans[seed]))
+  for size in summarize(all_runs) {
+    rows = all_runs.flat_map(run => run.rows).filter(timed => timed.limbs == size.limbs)
+    for threshold in [4, 8] {
+      hybrids =
+        rows.flat_map(timed => timed.hybrids).filter(hybrid => hybrid.threshold == threshold)
+      if hybrids.is_empty() {
+        expect not size.scores.has(:hybrid(threshold))
+      } else {
+        expect size.scores[:hybrid(threshold)] == plain_score(hybrids.map(hybrid => hybrid.times))
+      }
+    }
+  }
+}
