@@ -1,8 +1,6 @@
 # Notes
 
 ## Open questions
-- Should each merged run weigh the same? Today each round does, so one run of 1,000 rounds that was
-  faster outvotes three of 100 that were slower, and nothing says that they disagreed.
 - Should a report record its machine and build? Today `merge` mixes any reports without a warning,
   and `compare` accepts a run that's in both of its files.
 - Should `measure --save` refuse a file that exists? Today it replaces it, even a merged report.
@@ -22,6 +20,8 @@
 8. `verify` multiplies the numbers that were written, and prints exactly those and their product.
 9. I'm never told that recursion is reliably faster from a size unless at least two sizes from there
    up were faster, and they outnumber the noisy ones.
+10. A threshold is never called faster at a size where some runs found it slower, unless more runs
+    found it faster.
 
 ## Other rules
 - Sizes and thresholds are sorted, and each is used once. They're from 1 to 2^46, above which no
@@ -36,8 +36,8 @@
   too short for the clock. That counts as too noisy.
 - The odds for `faster` and `slower` are estimated cautiously. From 23 rounds, a verdict may take
   one more round's win than the exact odds would.
-- Merged runs may have different sizes and thresholds. A run with more rounds weighs more, and two
-  runs are the same run only if their seeds and all their timings are equal.
+- Merged runs may have different sizes and thresholds. Two runs are the same run only if their seeds
+  and all their timings are equal.
 - A report doesn't record its machine or build, so it's up to the user to merge like with like.
 - `--save` replaces its file whole or not at all. `merge` refuses to save over one of its inputs.
   If the save fails, the report is still printed. If both fail, the message says so of both.

@@ -12,17 +12,17 @@ pub type Contest { schoolbook: Times, rival: Times }
   where schoolbook.rounds_ns.size == rival.rounds_ns.size
 
 // One round's two times, as bits so that claims can compare them exactly.
-pub spec data Round { schoolbook: u64, rival: u64 }
+spec data Round { schoolbook: u64, rival: u64 }
 
 // The rounds in which both methods were timed.
-pub spec fn paired(schoolbook: Times, rival: Times) -> [Round] {
+spec fn paired(schoolbook: Times, rival: Times) -> [Round] {
   range_list(0, min(schoolbook.rounds_ns.size, rival.rounds_ns.size)).map(round => Round {
     schoolbook: schoolbook.rounds_ns[round].bits(),
     rival: rival.rounds_ns[round].bits(),
   })
 }
 
-pub spec fn Contest.rounds(self) -> [Round] { paired(@schoolbook, @rival) }
+spec fn Contest.rounds(self) -> [Round] { paired(@schoolbook, @rival) }
 
 pub type Outcome = faster | slower | even | noisy
 
@@ -38,7 +38,7 @@ pub fn Contest.new(schoolbook: Times, rival: Times) -> Contest {
 }
 
 // Adds the rounds of another run.
-pub fn Contest.pool(edit self, other: Contest) {
+fn Contest.pool(edit self, other: Contest) {
   claim @rounds() == (old self).rounds() + other.rounds()
 
   @schoolbook.pool(other.schoolbook)
@@ -62,6 +62,43 @@ pub fn Contest.score(self) -> Score {
     :inconclusive(speedup) => Score { outcome: if @is_even() { :even } else { :noisy }, speedup }
     :too_short => Score { outcome: :noisy, speedup: none }
   }
+}
+
+// One method's contest at one size, in each run that has one.
+pub type Contests = List<Contest> where it.size >= 1
+
+// The score of all the runs' rounds together. A long run could outvote many short ones that way, so
+// a win or a loss that the runs dispute is only noise.
+pub fn overall_score(each_run: Contests) -> Score {
+  spec together = pooled(each_run).score().outcome
+  spec alone = each_run.map(contest => contest.score().outcome)
+  spec won = alone.count(outcome => outcome == :faster)
+  spec lost = alone.count(outcome => outcome == :slower)
+  claim (result.outcome == :faster) == (together == :faster and (lost == 0 or won > lost))
+  claim (result.outcome == :slower) == (together == :slower and (won == 0 or lost > won))
+  claim (result.outcome == :even) == (together == :even)
+
+  score = pooled(each_run).score()
+  if each_run.size == 1 { return score }  // This saves judging the same rounds again.
+
+  outcomes = each_run.map(contest => contest.score().outcome)
+  wins = outcomes.count(outcome => outcome == :faster)
+  losses = outcomes.count(outcome => outcome == :slower)
+  is_disputed = match score.outcome {
+    :faster => losses >= 1 and losses >= wins
+    :slower => wins >= 1 and wins >= losses
+    :even | :noisy => false
+  }
+
+  if is_disputed { Score { ..score, outcome: :noisy } } else { score }
+}
+
+fn pooled(each_run: Contests) -> Contest {
+  claim result.rounds() == each_run.flat_map(contest => contest.rounds())
+
+  var all = each_run[0]
+  for at in 1..each_run.size { all.pool(each_run[at]) }
+  all
 }
 
 // Tells a tie from noise. Of n ratios in order, those within sqrt(n) places of the middle span a

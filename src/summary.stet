@@ -1,5 +1,5 @@
 // Pools the timings of any number of runs, and finds the size at which recursion starts to pay.
-import ./contest { Contest, Outcome, Round, Score, paired }
+import ./contest { Contest, Contests, Outcome, Score, overall_score }
 import ./counts { Count }
 import ./karatsuba
 import ./method { Method }
@@ -7,8 +7,8 @@ import ./runs { Hybrid, Row, Run, Times }
 
 pub data SizeSummary { limbs: Count, schoolbook_ns: F64, scores: Map<Method, Score> }
 
-// All the rounds of one size.
-type Pool { schoolbook: Times, contests: Map<Method, Contest> }
+// All the timings of one size.
+type Pool { schoolbook: Times, contests: Map<Method, Contests> }
 
 // One summary for each size that any run has, from the smallest up. A method is only ever compared
 // with schoolbook in the same round of the same run, so the runs needn't have the same thresholds.
@@ -22,7 +22,7 @@ pub fn summarize(all_runs: [Run]) -> List<SizeSummary> {
   claim every size in result {
     pools_of(all_runs).get(size.limbs) is some(pool) and every method: Method {
       size.scores.get(method).map(score => score.outcome)
-        == pool.contests.get(method).map(contest => contest.score().outcome)
+        == pool.contests.get(method).map(each_run => overall_score(each_run).outcome)
     }
   }
 
@@ -30,10 +30,7 @@ pub fn summarize(all_runs: [Run]) -> List<SizeSummary> {
   // found it faster.
   claim every size in result {
     every method, score in size.scores {
-      alone = met(all_runs, size.limbs, method).map(contest => contest.score().outcome)
-      if score.outcome == :faster and alone.has(:slower) {
-        alone.count(outcome => outcome == :faster) > alone.count(outcome => outcome == :slower)
-      }
+      score.outcome != :faster or runs_support_win(met(all_runs, size.limbs, method))
     }
   }
 
@@ -41,11 +38,11 @@ pub fn summarize(all_runs: [Run]) -> List<SizeSummary> {
 }
 
 fn pools_of(all_runs: [Run]) -> Map<Count, Pool> {
-  // Each contest has every round of its method at its size, once, and no others.
+  // Each method has its contest from every run at its size, once, and no others.
   claim every limbs: Count { result.has(limbs) == has_size(all_runs, limbs) }
   claim every limbs: Count {
     every method: Method {
-      pooled(result, limbs, method) == timed(all_runs, limbs, method)
+      identical(pooled(result, limbs, method), met(all_runs, limbs, method))
     }
   }
 
@@ -62,8 +59,10 @@ fn add_rows(edit pools: Map<Count, Pool>, rows: [Row]) {
 
   claim every limbs: Count {
     every method: Method {
-      pooled(pools, limbs, method)
-        == pooled(old pools, limbs, method) + timed_in(rows, limbs, method)
+      identical(
+        pooled(pools, limbs, method),
+        pooled(old pools, limbs, method) + met_in(rows, limbs, method),
+      )
     }
   }
 
@@ -77,8 +76,10 @@ fn add_row(edit pools: Map<Count, Pool>, row: Row) {
 
   claim every limbs: Count {
     every method: Method {
-      pooled(pools, limbs, method)
-        == pooled(old pools, limbs, method) + row_rounds(row, limbs, method)
+      identical(
+        pooled(pools, limbs, method),
+        pooled(old pools, limbs, method) + row_contests(row, limbs, method),
+      )
     }
   }
 
@@ -93,15 +94,17 @@ fn add_row(edit pools: Map<Count, Pool>, row: Row) {
 
 fn Pool.add_rivals(edit self, row: Row) {
   claim every method: Method {
-    @rounds(method) == (old self).rounds(method) + row_rounds(row, row.limbs, method)
+    identical(@held(method), (old self).held(method) + row_contests(row, row.limbs, method))
   }
 
   @add(:karatsuba, Contest(row.schoolbook, row.karatsuba))
   spec start = self
   for done, hybrid in row.hybrids {
     invariant every method: Method {
-      @rounds(method)
-        == start.rounds(method) + hybrid_rounds(row.schoolbook, row.hybrids[..done], method)
+      identical(
+        @held(method),
+        start.held(method) + hybrid_contests(row.schoolbook, row.hybrids[..done], method),
+      )
     }
 
     @add(:hybrid(hybrid.threshold), Contest(row.schoolbook, hybrid.times))
@@ -109,15 +112,15 @@ fn Pool.add_rivals(edit self, row: Row) {
 }
 
 fn Pool.add(edit self, method: Method, take contest: Contest) {
-  claim @rounds(method) == (old self).rounds(method) + (old contest).rounds()
+  claim identical(@held(method), (old self).held(method) + [old contest])
   claim every other: Method {
-    other == method or @rounds(other) == (old self).rounds(other)
+    other == method or identical(@held(other), (old self).held(other))
   }
 
   if edit @contests.get(method) is some(earlier) {
-    earlier.pool(contest)
+    earlier.push(contest)
   } else {
-    @contests[method] = contest
+    @contests[method] = [contest]
   }
 }
 
@@ -125,46 +128,27 @@ fn Pool.summary(self, limbs: Count) -> SizeSummary {
   claim result.limbs == limbs
   claim every method: Method {
     result.scores.get(method).map(score => score.outcome)
-      == @contests.get(method).map(contest => contest.score().outcome)
+      == @contests.get(method).map(each_run => overall_score(each_run).outcome)
   }
 
-  scores = Map.of_pairs(@contests.map((method, contest) => (method, contest.score())))
+  claim every method, score in result.scores {
+    score.outcome != :faster or runs_support_win(@held(method))
+  }
+
+  scores = Map.of_pairs(@contests.map((method, each_run) => (method, overall_score(each_run))))
   SizeSummary { limbs, schoolbook_ns: @schoolbook.to_case().median(), scores }
 }
 
-spec fn Pool.rounds(self, method: Method) -> [Round] {
-  if @contests.get(method) is some(contest) { contest.rounds() } else { [] }
+spec fn Pool.held(self, method: Method) -> [Contest] {
+  if @contests.get(method) is some(each_run) { each_run } else { [] }
 }
 
-spec fn pooled(pools: Map<Count, Pool>, limbs: Count, method: Method) -> [Round] {
-  if pools.get(limbs) is some(pool) { pool.rounds(method) } else { [] }
+spec fn pooled(pools: Map<Count, Pool>, limbs: Count, method: Method) -> [Contest] {
+  if pools.get(limbs) is some(pool) { pool.held(method) } else { [] }
 }
 
 spec fn has_size(all_runs: [Run], limbs: Count) -> Bool {
   any run in all_runs { run.rows.any(row => row.limbs == limbs) }
-}
-
-// The rounds in which a method met schoolbook at one size, from the first run to the last.
-spec fn timed(all_runs: [Run], limbs: Count, method: Method) -> [Round] {
-  all_runs.flat_map(run => timed_in(run.rows, limbs, method))
-}
-
-spec fn timed_in(rows: [Row], limbs: Count, method: Method) -> [Round] {
-  rows.flat_map(row => row_rounds(row, limbs, method))
-}
-
-spec fn row_rounds(row: Row, limbs: Count, method: Method) -> [Round] {
-  if row.limbs != limbs { return [] }
-  if method is :karatsuba { return paired(row.schoolbook, row.karatsuba) }
-  hybrid_rounds(row.schoolbook, row.hybrids, method)
-}
-
-spec fn hybrid_rounds(schoolbook: Times, hybrids: [Hybrid], method: Method) -> [Round] {
-  hybrids.flat_map(hybrid => if method == :hybrid(hybrid.threshold) {
-    paired(schoolbook, hybrid.times)
-  } else {
-    []
-  })
 }
 
 // A method's contest with schoolbook at one size, in each run that has one.
@@ -188,6 +172,13 @@ spec fn hybrid_contests(schoolbook: Times, hybrids: [Hybrid], method: Method) ->
   } else {
     []
   })
+}
+
+// Whether none of these, judged alone, was a loss, or else more were wins.
+spec fn runs_support_win(each_run: [Contest]) -> Bool {
+  alone = each_run.map(contest => contest.score().outcome)
+  not alone.has(:slower)
+    or alone.count(outcome => outcome == :faster) > alone.count(outcome => outcome == :slower)
 }
 
 // How recursion did at this size, which is none if no threshold was low enough to try it. A hybrid
