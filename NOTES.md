@@ -1,12 +1,11 @@
 # Notes
 
 ## Open questions
-- Should a report record its machine and build? Today `merge` mixes any reports without a warning,
-  and `compare` accepts a run that's in both of its files.
-- Should `measure --save` refuse a file that exists? Today it replaces it, even a merged report.
-- SPEC.md says that verify mode "multiplies numbers read from a file and prints them". That could
-  mean the products alone. It prints both operands and the product.
-- SPEC.md doesn't define "reliably faster" or "too noisy". README.md gives the definitions in use.
+- Should a disputed `slower` still block an answer below it? Today it's `TOO NOISY`, which doesn't.
+  So a run of 600 rounds that was faster at 16 and 32 limbs and slower at 24 has no answer, but
+  merged with 6 rounds that were faster at 24, it answers 16, with the warning about 24.
+- Should the warning about noise ask for more runs where runs disagree? Today it always says "Try
+  more time or more rounds", though a longer run counts no more in a dispute.
 
 ## Rules that must always hold
 1. A product is exact. No carry is lost, and none overflows a limb.
@@ -38,7 +37,7 @@
   one more round's win than the exact odds would.
 - Merged runs may have different sizes and thresholds. Two runs are the same run only if their seeds
   and all their timings are equal.
-- A report doesn't record its machine or build, so it's up to the user to merge like with like.
+- `compare` accepts a run that's in both of its files.
 - `--save` replaces its file whole or not at all. `merge` refuses to save over one of its inputs.
   If the save fails, the report is still printed. If both fail, the message says so of both.
 - `compare` counts every run of both builds. Where it groups one build's runs, the table's best
