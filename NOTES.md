@@ -1,11 +1,9 @@
 # Notes
 
 ## Open questions
-- Should a disputed `slower` still block an answer below it? Today it's `TOO NOISY`, which doesn't.
-  So a run of 600 rounds that was faster at 16 and 32 limbs and slower at 24 has no answer, but
-  merged with 6 rounds that were faster at 24, it answers 16, with the warning about 24.
-- Should the warning about noise ask for more runs where runs disagree? Today it always says "Try
-  more time or more rounds", though a longer run counts no more in a dispute.
+- Should `recommend` rule out a threshold whose ratio is far below 1 at a size that's only too
+  noisy? Today it doesn't, since only a pooled `slower` does that. So one that's 0.80 at 16 limbs,
+  in scattered rounds, and wins at 24 and 32, may be advised, with `0.80 at worst` and the warning.
 
 ## Rules that must always hold
 1. A product is exact. No carry is lost, and none overflows a limb.
@@ -21,6 +19,10 @@
    up were faster, and they outnumber the noisy ones.
 10. A threshold is never called faster at a size where some runs found it slower, unless more runs
     found it faster.
+11. I'm never advised to use or keep a threshold that's slower than schoolbook, or untimed, at a
+    size that matters and where it splits, or that isn't reliably faster.
+12. The best average is at most 1% above an advised threshold's, or 3% if it's kept.
+13. The order of the reports, and repeats of a run, never change what `recommend` prints.
 
 ## Other rules
 - Sizes and thresholds are sorted, and each is used once. They're from 1 to 2^46, above which no
@@ -42,7 +44,16 @@
   If the save fails, the report is still printed. If both fail, the message says so of both.
 - `compare` counts every run of both builds. Where it groups one build's runs, the table's best
   time, spread and number of runs are those of the groups.
-- Noisy sizes, a missing answer and a slower build all exit with 0.
+- In a report, a disputed `slower` is `TOO NOISY`, so it doesn't block an answer below it.
+- Noisy sizes, a report with no answer and a slower build all exit with 0.
+- `recommend --sizes` drops the other sizes first. So a threshold that only they have isn't listed,
+  and two runs that differ only there are one run.
+- `recommend` refuses a `--current` that isn't listed or is `not timed`, even if every threshold is
+  ruled out. One that's ruled out for another reason is to be changed.
+- `recommend` lists thresholds 1 and 2 separately, and each counts as another threshold to measure.
+- Reports with no thresholds get `No threshold can be recommended.`
+- Averages are compared to 12 digits, so that rounding can't decide a tie. Exactly 1% is within 1%,
+  and exactly 1 isn't above 1.
 - A line of `verify`'s input ends with LF or CR LF. A lone CR is a space, and doesn't end a comment.
 - `verify` stops at the first bad line, after printing the products of the lines before it.
 - `verify` prints a line's product without waiting for more input. It may read and multiply lines
