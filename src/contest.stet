@@ -27,7 +27,11 @@ spec fn Contest.rounds(self) -> [Round] { paired(@schoolbook, @rival) }
 pub type Outcome = faster | slower | even | noisy
 
 // `speedup` is how many times as fast the rival was, unless the calls were too short to time.
-pub data Score { outcome: Outcome, speedup: F64? }
+// `disputed` is the win or loss that the pooled rounds showed, if the runs' dispute made it noise.
+pub data Score { outcome: Outcome, speedup: F64?, disputed: Outcome? = none }
+
+// What the rounds showed together, whether or not the runs dispute it.
+pub fn Score.pooled_outcome(self) -> Outcome { @disputed else @outcome }
 
 // A slow method may have been stopped early. The other's later rounds then have no partner.
 pub fn Contest.new(schoolbook: Times, rival: Times) -> Contest {
@@ -77,6 +81,7 @@ pub fn overall_score(each_run: Contests) -> Score {
   claim (result.outcome == :faster) == (together == :faster and (lost == 0 or won > lost))
   claim (result.outcome == :slower) == (together == :slower and (won == 0 or lost > won))
   claim (result.outcome == :even) == (together == :even)
+  claim result.pooled_outcome() == together
 
   score = pooled(each_run).score()
   if each_run.size == 1 { return score }  // This saves judging the same rounds again.
@@ -90,7 +95,7 @@ pub fn overall_score(each_run: Contests) -> Score {
     :even | :noisy => false
   }
 
-  if is_disputed { Score { ..score, outcome: :noisy } } else { score }
+  if is_disputed { Score { ..score, outcome: :noisy, disputed: score.outcome } } else { score }
 }
 
 fn pooled(each_run: Contests) -> Contest {

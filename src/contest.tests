@@ -50,6 +50,12 @@ test "runs that contradict each other are noise" {
   expect contest.score().outcome == :noisy
 }
 
+test "a disputed loss is noise, but is still known to be a loss" {
+  score = overall_score([against_100_ns([125.0], 60), against_100_ns([80.0], 6)])
+  expect score.outcome == :noisy and score.pooled_outcome() == :slower
+  expect overall_score([against_100_ns([125.0, 250.0, 50.0], 6)]).pooled_outcome() == :noisy
+}
+
 test "a method is only faster if it won most rounds" (schoolbook: Times, rival: Times) {
   rounds = min(schoolbook.rounds_ns.size, rival.rounds_ns.size)
   wins = List.filled_by(rounds, i => rival.rounds_ns[i] < schoolbook.rounds_ns[i]).count(won => won)

@@ -114,7 +114,8 @@ fn plain_score(each_run: [Times]) -> Score {
   losses = each_run.count(times => score_alone(times).outcome == :slower)
   is_disputed = (together.outcome == :faster and losses >= 1 and losses >= wins)
     or (together.outcome == :slower and wins >= 1 and wins >= losses)
-  if is_disputed { Score { ..together, outcome: :noisy } } else { together }
+  if not is_disputed { return together }
+  Score { ..together, outcome: :noisy, disputed: together.outcome }
 }
 
 fn score_alone(times: Times) -> Score {
