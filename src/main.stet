@@ -5,12 +5,14 @@ import io
 import system
 import extra/timing
 import ./batches
+import ./candidates
 import ./compare
 import ./contest
 import ./counts { Counts }
 import ./measure
 import ./natural { Disagreement }
 import ./output { Output }
+import ./recommend
 import ./report
 import ./runs { Run }
 import ./saved
@@ -22,6 +24,7 @@ type Command =
   | measure(Measure)  // time each threshold at each size
   | show(report: cli.File)  // print a saved report
   | merge(reports: Reports, Merge)  // print several saved reports as one
+  | recommend(reports: Reports)  // choose the threshold to put in your code
   | compare(baseline: cli.File, current: cli.File)  // compare the saved reports of two builds
   | verify(file: cli.FileOrDash, Verify)  // multiply the two numbers on each line, in hexadecimal
 
@@ -175,6 +178,11 @@ fn run_merge(reports: [cli.File], options: Merge) {
   save_and_print(load_runs(reports), options.save?.path(), reports)
 }
 
+fn run_recommend(reports: [cli.File]) {
+  sizes = summary.summarize(load_runs(reports))
+  print(recommend.text(candidates.judge_all(sizes)))
+}
+
 type Input { reader: io.Reader, cutter: batches.Cutter, long_batch: List<u8>? = none }
 
 // Returns none at the end of the input, and at a long batch, which it sets aside.
@@ -223,6 +231,7 @@ fn run(command: Command) {
     :measure(options) => run_measure(options)
     :show(file) => save_and_print(load_runs([file]), none)
     :merge(reports, options) => run_merge(reports, options)
+    :recommend(reports) => run_recommend(reports)
     :compare(baseline, current) => print(compare.text(load_runs([baseline]), load_runs([current])))
     :verify(file, options) => run_verify(file, options)
   }

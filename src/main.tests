@@ -459,6 +459,125 @@ test "one run against one disputes a win or a loss, but a tie disputes nothing" 
   })
 }
 
+// Schoolbook takes 1000 ns. Each size comes with a steady time for each of the thresholds.
+fn steady_run(
+  seed: Int,
+  thresholds: [counts.Count],
+  sizes: [(counts.Count, List<F64>)],
+  rounds: Size = 6,
+) -> Run {
+  rows = sizes.map(((limbs, times)) => runs.Row {
+    limbs,
+    schoolbook: repeating([1000.0], rounds),
+    karatsuba: repeating([2000.0], rounds),
+    hybrids: List.filled_by(thresholds.size, at => runs.Hybrid {
+      threshold: thresholds[at],
+      times: repeating([times[at]], rounds),
+    }),
+  })
+
+  Run { seed, rows }
+}
+
+fn with_candidates(scene: fn()) {
+  wide = steady_run(
+    1,
+    [8, 16, 32, 64],
+    [
+      (8, [1250.0, 1060.0, 1060.0, 1060.0]),
+      (16, [1250.0, 1000.0, 1030.0, 1030.0]),
+      (24, [800.0, 800.0, 1000.0, 1000.0]),
+      (32, [640.0, 720.0, 800.0, 1000.0]),
+      (48, [505.0, 660.0, 765.0, 1000.0]),
+    ],
+  )
+  close = steady_run(
+    2,
+    [15, 16, 17, 18, 24],
+    [
+      (16, [1020.0, 1020.0, 1000.0, 1000.0, 1000.0]),
+      (24, [800.0, 800.0, 805.0, 830.0, 850.0]),
+      (32, [640.0, 645.0, 650.0, 660.0, 680.0]),
+    ],
+  )
+
+  // These two dispute threshold 16 at 24 limbs.
+  long = steady_run(
+    3,
+    [16, 32],
+    [(16, [800.0, 1000.0]), (24, [1250.0, 1000.0]), (32, [800.0, 1000.0]), (40, [800.0, 800.0])],
+    rounds: 30,
+  )
+  short = steady_run(
+    4,
+    [16, 32],
+    [(16, [800.0, 1000.0]), (24, [800.0, 1000.0]), (32, [800.0, 1000.0]), (40, [800.0, 800.0])],
+  )
+
+  // Threshold 16 is noisy at 24 limbs, and threshold 8 isn't timed at 40.
+  var first = steady_run(
+    5,
+    [8, 16, 24],
+    [(16, [640.0, 800.0, 1000.0]), (24, [640.0, 1000.0, 900.0]), (32, [640.0, 640.0, 900.0])],
+  )
+  first.rows[1].hybrids[1].times = repeating(Pace.noise.pattern, 6)
+  second = steady_run(6, [16, 24], [(40, [640.0, 900.0])])
+
+  with_tool(() => {
+    write_file("wide", saved.encode([wide]))
+    write_file("close", saved.encode([close]))
+    write_file("long", saved.encode([long]))
+    write_file("short", saved.encode([short]))
+    write_file("first", saved.encode([first]))
+    write_file("second", saved.encode([second]))
+    scene()
+  })
+}
+
+const wide_lines = """
+  t=8: slower at 8 limbs
+  t=16: 1.21 on average, 1.00 at worst
+  t=32: 1.10 on average, 1.25 at worst
+  t=64: not tried
+  """
+
+const close_lines = """
+  t=15: 1.24 on average, 0.98 at worst
+  t=16: 1.24 on average, 0.98 at worst
+  t=17: 1.24 on average, 1.24 at worst
+  t=18: 1.22 on average, 1.20 at worst
+  t=24: 1.20 on average, 1.18 at worst
+  """
+
+const disputed_lines = """
+  t=16: slower at 24 limbs
+  t=32: not reliably faster
+  """
+
+const partial_lines = """
+  t=8: not timed at 40 limbs
+  t=16: 1.36 on average, 1.11 at worst
+  t=24: 1.08 on average, 1.11 at worst
+  """
+
+test "recommend judges each threshold" with scenarios {
+  with_candidates(() => {
+    expect run_command("recommend wide").stdout == "{wide_lines}\n"
+    expect run_command("recommend close").stdout == "{close_lines}\n"
+    expect run_command("recommend long short short").stdout == "{disputed_lines}\n"
+    expect run_command("recommend first second").stdout == "{partial_lines}\n"
+  })
+}
+
+test "recommend refuses a bad report" with scenarios {
+  with_candidates(() => {
+    expect run_command("recommend wide x") == refusal("\"x\": no such file or folder")
+    result = run_command("recommend wide numbers")
+    expect result.exit_code == 2 and result.stdout == ""
+    expect result.stderr.contains("numbers isn't a saved report")
+  })
+}
+
 test "extreme timings in a report don't crash the tool" with scenarios {
   (x, y) = (each(0.0, 5e-324, 1.7e308), each(0.0, 5e-324, 1.7e308))
   times = runs.Times { ..repeating([x, y, y]), overhead_ns: 0.0 }
@@ -467,6 +586,7 @@ test "extreme timings in a report don't crash the tool" with scenarios {
     write_file("extreme", saved.encode([Run { seed: 0, rows: [extreme] }]))
     expect run_command("show extreme").exit_code == 0
     expect run_command("compare a extreme").exit_code == 0
+    expect run_command("recommend extreme").stderr == ""
   })
 }
 

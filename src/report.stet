@@ -20,7 +20,7 @@ pub fn text(sizes: [SizeSummary]) -> Text {
 }
 
 fn grid(sizes: [SizeSummary]) -> Text {
-  thresholds = thresholds_of(sizes)
+  thresholds = summary.thresholds_of(sizes)
   var heading: List<Text> = ["limbs", "schoolbook", "Karatsuba"]
   heading.append(thresholds.map(threshold => "t={threshold} "))
   alignments = List.filled(heading.size, unicode.Align.right)
@@ -39,17 +39,6 @@ fn grid(sizes: [SizeSummary]) -> Text {
   }
 
   unicode.format_table(rows, alignments)
-}
-
-fn thresholds_of(sizes: [SizeSummary]) -> List<Int> {
-  var thresholds = Set<Int>()
-  for size in sizes {
-    for method, _ in size.scores {
-      if method is :hybrid(threshold) { thresholds.add(threshold) }
-    }
-  }
-
-  thresholds.keys().sorted()
 }
 
 // A cell without parentheses ends in a space, so that the digits of a column line up.

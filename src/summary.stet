@@ -181,6 +181,26 @@ spec fn runs_support_win(each_run: [Contest]) -> Bool {
     or alone.count(outcome => outcome == :faster) > alone.count(outcome => outcome == :slower)
 }
 
+// Each threshold that was timed at any size, in ascending order.
+pub fn thresholds_of(sizes: [SizeSummary]) -> List<Int> {
+  var thresholds = Set<Int>()
+  for size in sizes {
+    for method, _ in size.scores {
+      if method is :hybrid(threshold) { thresholds.add(threshold) }
+    }
+  }
+
+  thresholds.keys().sorted()
+}
+
+// A threshold's score, unless it wasn't timed at this size or doesn't split it.
+pub fn SizeSummary.split_score(self, threshold: Int) -> Score? {
+  spec hybrid = Method.hybrid(threshold)
+  claim identical(result, if hybrid.splits(@limbs) { @scores.get(hybrid) } else { none })
+
+  if karatsuba.recurses(@limbs, threshold) { @scores.get(:hybrid(threshold)) } else { none }
+}
+
 // How recursion did at this size, which is none if no threshold was low enough to try it. A hybrid
 // that doesn't split is schoolbook under another name, so a win of its own is luck.
 pub fn SizeSummary.recursion(self) -> Outcome? {
@@ -260,7 +280,7 @@ spec fn wins_from(outcomes: [Outcome?], at: Int) -> Bool {
     and every later in at..outcomes.size { outcomes[later] is not some(:slower | :even) }
 }
 
-spec fn wins_reliably_from(outcomes: [Outcome?], at: Int) -> Bool {
+pub spec fn wins_reliably_from(outcomes: [Outcome?], at: Int) -> Bool {
   require 0 <= at < outcomes.size
 
   wins = outcomes[at..].count(outcome => outcome is some(:faster))

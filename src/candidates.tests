@@ -1,0 +1,56 @@
+import ./made_up { row }
+import ./runs { Run }
+
+// Against schoolbook's 100 ns. `scattered` is too noisy, with a ratio of 0.64.
+table Pace  | pattern: List<F64> {
+  win       | [80.0]
+  tie       | [100.0]
+  loss      | [125.0]
+  noise     | [50.0, 150.0]
+  scattered | [50.0, 156.25, 156.25, 156.25, 50.0]
+  too_short | [0.0]
+}
+
+// How a threshold stands, given its paces at 8, 16, 24 and so on limbs, where it was timed.
+fn standing(threshold: Count, paces: [Pace?]) -> Standing {
+  rows = List.filled_by(paces.size, at => match paces[at] {
+    some(pace) => row(8 * at + 8, [(threshold, pace.pattern)])
+    none => row(8 * at + 8, [])
+  })
+
+  judge(summary.summarize([Run { seed: 0, rows }]), threshold)
+}
+
+test standing {
+  17, [:win, :win]                   => :not_tried
+  8, [:loss, :win, none, :too_short] => :not_timed(24)
+  8, [:loss, :too_short, none]       => :not_timed(16)
+  8, [:win, :loss, :loss, :win]      => :slower(16)
+  8, [:loss, :win, :win]             => :slower(8)
+  16, [:win, :win]                   => :not_reliably_faster
+  8, [:win, :win, :tie]              => :not_reliably_faster
+  8, [:win, :noise, :noise, :win]    => :not_reliably_faster
+}
+
+test "where a threshold doesn't split, its ratio counts as 1 and its verdict not at all" {
+  below: Pace? = each(none, :win, :loss, :noise, :too_short)
+  expect standing(24, [below, below, :win, :win]) is :viable(mean, worst)
+    and mean.is_near(1.25.sqrt(), 1e-12)
+    and worst == 1.25
+}
+
+test "no threshold splits a single limb" {
+  rows = [row(1, [(1, [125.0])]), row(2, [(1, [80.0])]), row(3, [(1, [80.0])])]
+  expect judge(summary.summarize([Run { seed: 0, rows: rows[..1] }]), 1) == :not_tried
+  expect judge(summary.summarize([Run { seed: 0, rows }]), 1) is :viable(_, _)
+}
+
+test "wins that are only as large as the noisy losses aren't reliable" {
+  expect standing(8, [:scattered, :win, :win]) == :not_reliably_faster  // The average is 1.
+  expect standing(8, [:scattered, :scattered, :win, :win]) == :not_reliably_faster
+  expect standing(8, [:scattered, :win, :win, :win]) is :viable(_, worst) and worst == 0.64
+}
+
+test "the average of thousands of sizes doesn't overflow" {
+  expect standing(8, List.filled(4000, Pace.win)) is :viable(mean, _) and mean.is_near(1.25, 1e-12)
+}
