@@ -5,15 +5,21 @@ import ./karatsuba
 import ./method { Method }
 import ./summary { SizeSummary }
 
+pub type Average = F64 where it > 1.0
+
 // Each case but the last rules a threshold out.
 pub type Standing =
   | not_tried
   | not_timed(limbs: Count)
   | slower(limbs: Count)
   | not_reliably_faster
-  | viable(average: F64, worst: F64)
+  | viable(average: Average, worst: F64)
 
 pub data Candidate { threshold: Int, standing: Standing }
+
+pub fn Candidate.average(self) -> F64? {
+  if @standing is :viable(mean, _) { F64(mean) } else { none }
+}
 
 // An average comes from logarithms, whose rounding mustn't decide an exact tie.
 const rounding = 1.000_000_000_001
@@ -41,7 +47,7 @@ pub fn judge(sizes: [SizeSummary], threshold: Int) -> Standing {
   claim (result is :slower(_)) == (is_timed and not never_lost)
   claim (result is :viable(_, _))
     == (is_timed and never_lost and has_answer and is_above(average(sizes, threshold), 1.0))
-  claim if result is :viable(found, _) { identical(found, average(sizes, threshold)) }
+  claim if result is :viable(found, _) { identical(F64(found), average(sizes, threshold)) }
   claim if result is :viable(_, _) { is_safe(sizes, threshold) }
 
   if not sizes.any(size => karatsuba.recurses(size.limbs, threshold)) { return :not_tried }

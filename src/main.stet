@@ -4,6 +4,7 @@ import cores
 import io
 import system
 import extra/timing
+import ./advice
 import ./batches
 import ./candidates
 import ./compare
@@ -178,9 +179,16 @@ fn run_merge(reports: [cli.File], options: Merge) {
   save_and_print(load_runs(reports), options.save?.path(), reports)
 }
 
-fn run_recommend(reports: [cli.File]) {
+// Returns the exit code.
+fn run_recommend(reports: [cli.File]) -> u8 {
   sizes = summary.summarize(load_runs(reports))
-  print(recommend.text(candidates.judge_all(sizes)))
+  judged = candidates.judge_all(sizes)
+  chosen = advice.advise(judged)
+  print(recommend.text(judged, chosen))
+  match chosen {
+    :use(_) => 0
+    :nothing => 4
+  }
 }
 
 type Input { reader: io.Reader, cutter: batches.Cutter, long_batch: List<u8>? = none }
@@ -226,15 +234,18 @@ fn run_verify(file: cli.FileOrDash, options: Verify) {
   }
 }
 
-fn run(command: Command) {
+// Returns the exit code.
+fn run(command: Command) -> u8 {
   match command {
     :measure(options) => run_measure(options)
     :show(file) => save_and_print(load_runs([file]), none)
     :merge(reports, options) => run_merge(reports, options)
-    :recommend(reports) => run_recommend(reports)
+    :recommend(reports) => return run_recommend(reports)
     :compare(baseline, current) => print(compare.text(load_runs([baseline]), load_runs([current])))
     :verify(file, options) => run_verify(file, options)
   }
+
+  0
 }
 
 // Prints the message on standard error, with any control characters escaped, and returns the code.
@@ -245,12 +256,10 @@ fn report_error(exit_code: u8, message: Str) -> u8 {
 fn main() -> u8 {
   command = cli.read<Command>("karatsuba") catch e { return cli.report(e) }
   run(command) catch failure {
-    return match failure {
+    match failure {
       :disagreement(message) => report_error(1, message)
       :bad_input(message) => report_error(2, message)
       :write_failed(message) => report_error(3, message)
     }
   }
-
-  0
 }

@@ -560,12 +560,54 @@ const partial_lines = """
   t=24: 1.08 on average, 1.11 at worst
   """
 
-test "recommend judges each threshold" with scenarios {
+fn recommended(lines: Str, findings: [Str]) -> CommandResult {
+  CommandResult { stdout: "{lines}\n\n{findings.join("\n")}\n" }
+}
+
+test "recommend judges each threshold, and advises the best" with scenarios {
   with_candidates(() => {
-    expect run_command("recommend wide").stdout == "{wide_lines}\n"
-    expect run_command("recommend close").stdout == "{close_lines}\n"
-    expect run_command("recommend long short short").stdout == "{disputed_lines}\n"
-    expect run_command("recommend first second").stdout == "{partial_lines}\n"
+    expect run_command("recommend wide") == recommended(wide_lines, ["Use threshold 16."])
+  })
+}
+
+test "recommend prefers a larger threshold that's within 1%" with scenarios {
+  with_candidates(() => {
+    expect run_command("recommend close") == recommended(close_lines, ["Use threshold 17."])
+  })
+}
+
+test "a disputed loss rules a threshold out" with scenarios {
+  findings = ["No threshold can be recommended."]
+  with_candidates(() => {
+    expect run_command("recommend long short short")
+      == CommandResult { ..recommended(disputed_lines, findings), exit_code: 4 }
+  })
+}
+
+test "a threshold that one size lacks isn't advised" with scenarios {
+  findings = ["Use threshold 16."]
+  with_candidates(() => {
+    expect run_command("recommend first second") == recommended(partial_lines, findings)
+  })
+}
+
+test "exactly 1% behind the best is within 1%" with scenarios {
+  fast = F64(100 * each(2..=9))
+  times: List<F64> = [fast, fast + fast / 100.0, fast + fast / 100.0 + 0.001]
+  tied = steady_run(1, [4, 6, 8], List.filled_by(each(2..=5), at => (counts.Count(at + 8), times)))
+  with_tool(() => {
+    write_file("tied", saved.encode([tied]))
+    expect run_command("recommend tied").stdout.contains("Use threshold 6.")
+  })
+}
+
+test "advice that nobody reads is a failed write" with scenarios {
+  arguments = each("wide", "long")
+  with_candidates(() => {
+    process = start_command("recommend {arguments}")
+    process.close_output()
+    expect process.wait_for_exit(1m) == 3
+    expect process.stderr().contains("the output is incomplete")
   })
 }
 

@@ -1,8 +1,17 @@
 // The text that `recommend` prints.
+import ./advice { Advice }
 import ./candidates { Candidate, Standing }
 
-pub fn text(judged: [Candidate]) -> Text {
-  judged.map(candidate => "t={candidate.threshold}: {describe(candidate.standing)}\n").join("")
+pub fn text(judged: [Candidate], chosen: Advice) -> Text {
+  lines = judged.map(candidate => "t={candidate.threshold}: {describe(candidate.standing)}\n")
+  "{lines.join("")}\n{sentence(chosen)}\n"
+}
+
+fn sentence(chosen: Advice) -> Text {
+  match chosen {
+    :use(threshold) => "Use threshold {threshold}."
+    :nothing => "No threshold can be recommended."
+  }
 }
 
 fn describe(standing: Standing) -> Text {
