@@ -19,3 +19,17 @@ test advice_for {
   [2.0, 1.5, none, 2.0] => :use(40)
   [F64.infinity(), 2.0] => :use(10)
 }
+
+test next_range {
+  [8, 16, 32, 64], 16, 48 => (9, 31)
+  [8, 16, 32, 64], 8, 48  => (2, 15)
+  [8, 16, 32, 64], 32, 48 => (17, 48)
+  [8, 16], 16, 48         => (9, 48)
+  [16, 17, 18], 17, 48    => none
+  [16, 17, 19], 17, 48    => (17, 18)
+  [15, 17, 18], 17, 48    => (16, 17)
+  [2, 3], 2, 48           => none
+  [1, 2, 3], 2, 48        => none
+  [1, 2], 1, 48           => none
+  [1, 3], 1, 48           => (2, 2)
+}

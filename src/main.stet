@@ -184,7 +184,7 @@ fn run_recommend(reports: [cli.File]) -> u8 {
   sizes = summary.summarize(load_runs(reports))
   judged = candidates.judge_all(sizes)
   chosen = advice.advise(judged)
-  print(recommend.text(judged, chosen))
+  print(recommend.text(sizes, judged, chosen))
   match chosen {
     :use(_) => 0
     :nothing => 4

@@ -565,8 +565,9 @@ fn recommended(lines: Str, findings: [Str]) -> CommandResult {
 }
 
 test "recommend judges each threshold, and advises the best" with scenarios {
+  findings = ["Use threshold 16.", "To look for a better one, measure with --thresholds 9..31."]
   with_candidates(() => {
-    expect run_command("recommend wide") == recommended(wide_lines, ["Use threshold 16."])
+    expect run_command("recommend wide") == recommended(wide_lines, findings)
   })
 }
 
@@ -585,7 +586,7 @@ test "a disputed loss rules a threshold out" with scenarios {
 }
 
 test "a threshold that one size lacks isn't advised" with scenarios {
-  findings = ["Use threshold 16."]
+  findings = ["Use threshold 16.", "To look for a better one, measure with --thresholds 9..23."]
   with_candidates(() => {
     expect run_command("recommend first second") == recommended(partial_lines, findings)
   })

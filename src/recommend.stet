@@ -1,10 +1,11 @@
 // The text that `recommend` prints.
 import ./advice { Advice }
 import ./candidates { Candidate, Standing }
+import ./summary { SizeSummary }
 
-pub fn text(judged: [Candidate], chosen: Advice) -> Text {
+pub fn text(sizes: [SizeSummary], judged: [Candidate], chosen: Advice) -> Text {
   lines = judged.map(candidate => "t={candidate.threshold}: {describe(candidate.standing)}\n")
-  "{lines.join("")}\n{sentence(chosen)}\n"
+  "{lines.join("")}\n{sentence(chosen)}\n{next_step(sizes, judged, chosen)}"
 }
 
 fn sentence(chosen: Advice) -> Text {
@@ -12,6 +13,13 @@ fn sentence(chosen: Advice) -> Text {
     :use(threshold) => "Use threshold {threshold}."
     :nothing => "No threshold can be recommended."
   }
+}
+
+fn next_step(sizes: [SizeSummary], judged: [Candidate], chosen: Advice) -> Text {
+  advised = chosen.advised() else return ""
+  listed = judged.map(candidate => candidate.threshold)
+  (first, last) = advice.next_range(listed, advised, sizes[sizes.size - 1].limbs) else return ""
+  "To look for a better one, measure with --thresholds {first}..{last}.\n"
 }
 
 fn describe(standing: Standing) -> Text {
