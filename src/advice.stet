@@ -3,38 +3,41 @@ import ./candidates { Candidate, is_above }
 import ./counts { Count }
 import ./karatsuba
 
-pub type Advice = use(threshold: Int) | nothing
+pub type Advice = use(Int) | keep(Int) | change(current: Int, better: Int) | nothing
 
-// How many times its own average the best may be, for a threshold to be advised.
+// How many times its own average the best may be, for a threshold to be advised, or to be kept.
 const margin_to_use = 1.01
+const margin_to_keep = 1.03
 
 pub fn Advice.advised(self) -> Int? {
   match self {
-    :use(threshold) => threshold
+    :use(threshold) | :keep(threshold) | :change(_, threshold) => threshold
     :nothing => none
   }
 }
 
-pub fn advise(judged: [Candidate]) -> Advice {
+// `current` is the threshold that's in use, if the user gave one.
+pub fn advise(judged: [Candidate], current: Int?) -> Advice {
   claim (result is :nothing)
     == every candidate in judged { candidate.standing is not :viable(_, _) }
 
-  // It advises the largest threshold that's within 1%.
-  claim if result is :use(chosen) {
-    any candidate in judged {
-      candidate.threshold == chosen and is_within(judged, candidate, 1.01)
-    }
-  }
+  // The current threshold is kept just if it's within 3%.
+  claim (result is :keep(_)) == (current is some(used) and is_within(judged, used, 1.03))
+  claim if result is :keep(used) | :change(used, _) { current == used }
+  claim if result is :use(_) { current is none }
 
-  claim if result is :use(chosen) {
-    every candidate in judged {
-      candidate.threshold <= chosen or not is_within(judged, candidate, 1.01)
+  // Any other that's advised is the largest within 1%.
+  claim if result is :use(chosen) | :change(_, chosen) {
+    is_within(judged, chosen, 1.01) and every other in judged {
+      other.threshold <= chosen or not is_within(judged, other.threshold, 1.01)
     }
   }
 
   best = judged.filter_map(candidate => candidate.average()).max() else return :nothing
-  close = thresholds_near(judged, best, margin_to_use)
-  :use(close.max() else panic("the best is near itself"))
+  chosen = thresholds_near(judged, best, margin_to_use).max() else panic("the best is near itself")
+  used = current else return :use(chosen)
+  if thresholds_near(judged, best, margin_to_keep).has(used) { return :keep(used) }
+  :change(used, chosen)
 }
 
 fn thresholds_near(judged: [Candidate], best: F64, margin: F64) -> List<Int> {
@@ -44,10 +47,13 @@ fn thresholds_near(judged: [Candidate], best: F64, margin: F64) -> List<Int> {
 }
 
 // It isn't ruled out, and no other that isn't has an average over `margin` times its own.
-pub spec fn is_within(judged: [Candidate], candidate: Candidate, margin: F64) -> Bool {
-  candidate.standing is :viable(own, _) and every other in judged {
-    other.standing is not :viable(_, _)
-      or (other.standing is :viable(theirs, _) and not is_above(theirs, own * margin))
+pub spec fn is_within(judged: [Candidate], threshold: Int, margin: F64) -> Bool {
+  any candidate in judged {
+    candidate.threshold == threshold
+      and candidate.standing is :viable(own, _)
+      and every other in judged {
+        not (other.standing is :viable(theirs, _) and is_above(theirs, own * margin))
+      }
   }
 }
 

@@ -6,7 +6,7 @@ fn with_averages(averages: [F64?]) -> List<Candidate> {
   })
 }
 
-fn advice_for(averages: [F64?]) -> Advice { advise(with_averages(averages)) }
+fn advice_for(averages: [F64?]) -> Advice { advise(with_averages(averages), none) }
 
 test advice_for {
   []                    => :nothing
@@ -18,6 +18,18 @@ test advice_for {
   [2.03, 2.015, 2.0]    => :use(20)
   [2.0, 1.5, none, 2.0] => :use(40)
   [F64.infinity(), 2.0] => :use(10)
+}
+
+fn advice_on(current: Int, averages: [F64?]) -> Advice { advise(with_averages(averages), current) }
+
+test advice_on {
+  10, [2.0, 2.0]         => :keep(10)
+  20, [2.059, 2.0]       => :keep(20)
+  20, [2.06, 2.0]        => :keep(20)
+  20, [2.061, 2.0]       => :change(20, 10)
+  10, [2.0, 2.07, 2.055] => :change(10, 30)
+  10, [none, 2.0]        => :change(10, 20)
+  10, [none, none]       => :nothing
 }
 
 test next_range {

@@ -6,7 +6,7 @@ import system
 import extra/timing
 import ./advice
 import ./batches
-import ./candidates
+import ./candidates { Candidate }
 import ./compare
 import ./contest
 import ./counts { Counts }
@@ -25,7 +25,7 @@ type Command =
   | measure(Measure)  // time each threshold at each size
   | show(report: cli.File)  // print a saved report
   | merge(reports: Reports, Merge)  // print several saved reports as one
-  | recommend(reports: Reports)  // choose the threshold to put in your code
+  | recommend(reports: Reports, Recommend)  // choose the threshold to put in your code
   | compare(baseline: cli.File, current: cli.File)  // compare the saved reports of two builds
   | verify(file: cli.FileOrDash, Verify)  // multiply the two numbers on each line, in hexadecimal
 
@@ -40,6 +40,11 @@ data Measure {
 
 data Merge {
   save: cli.File?,  // save the merged report
+}
+
+// A message about `current` has to name it, and the parser's own messages leave a bad number out.
+data Recommend {
+  current: Text?,  // the threshold that you use today, to be kept or changed
 }
 
 data Verify {
@@ -60,6 +65,7 @@ Measure is cli.Cli {
 }
 
 Merge is cli.Cli
+Recommend is cli.Cli { current as "--current N" }
 Verify is cli.Cli { thresholds as "-t --thresholds COUNTS" }
 
 // The ways that a run can fail. Each one holds the message for the user.
@@ -179,15 +185,29 @@ fn run_merge(reports: [cli.File], options: Merge) {
   save_and_print(load_runs(reports), options.save?.path(), reports)
 }
 
+// Without its timings, there's no telling whether the threshold in use should change.
+fn current_threshold(written: Str, judged: [Candidate]) -> Int {
+  current = judged.first_where(candidate => candidate.threshold == written.to_int())
+    else fail Failure.bad_input("--current {written} isn't one of the thresholds that were timed")
+
+  if current.standing is :not_timed(limbs) {
+    fail Failure.bad_input("--current {written} wasn't timed at {limbs} limbs")
+  }
+
+  current.threshold
+}
+
 // Returns the exit code.
-fn run_recommend(reports: [cli.File]) -> u8 {
+fn run_recommend(reports: [cli.File], options: Recommend) -> u8 {
   sizes = summary.summarize(load_runs(reports))
   judged = candidates.judge_all(sizes)
-  chosen = advice.advise(judged)
+  current = options.current.map(written => current_threshold(written, judged))
+  chosen = advice.advise(judged, current)
   print(recommend.text(sizes, judged, chosen))
   match chosen {
-    :use(_) => 0
+    :use(_) | :keep(_) => 0
     :nothing => 4
+    :change(_, _) => 5
   }
 }
 
@@ -240,7 +260,7 @@ fn run(command: Command) -> u8 {
     :measure(options) => run_measure(options)
     :show(file) => save_and_print(load_runs([file]), none)
     :merge(reports, options) => run_merge(reports, options)
-    :recommend(reports) => return run_recommend(reports)
+    :recommend(reports, options) => return run_recommend(reports, options)
     :compare(baseline, current) => print(compare.text(load_runs([baseline]), load_runs([current])))
     :verify(file, options) => run_verify(file, options)
   }

@@ -577,10 +577,45 @@ test "recommend prefers a larger threshold that's within 1%" with scenarios {
   })
 }
 
-test "a disputed loss rules a threshold out" with scenarios {
+test "a current threshold that's behind or ruled out is to be changed" with scenarios {
+  current = each(32, 8, 64)
+  findings = [
+    "Change threshold {current} to 16.",
+    "To look for a better one, measure with --thresholds 9..31.",
+  ]
+  with_candidates(() => {
+    expect run_command("recommend wide --current {current}")
+      == CommandResult { ..recommended(wide_lines, findings), exit_code: 5 }
+  })
+}
+
+test "a current threshold within 3% is kept, and the next range is around it" with scenarios {
+  findings = ["Keep threshold 18.", "To look for a better one, measure with --thresholds 18..23."]
+  with_candidates(() => {
+    expect run_command("recommend close --current 18") == recommended(close_lines, findings)
+  })
+}
+
+test "a current threshold with no timings is refused by name" with scenarios {
+  current = each("20", "0", "-16", "16x", "99999999999999999999")
+  with_candidates(() => {
+    expect run_command("recommend {each("wide", "long")} --current {current}")
+      == refusal("--current {current} isn't one of the thresholds that were timed")
+  })
+}
+
+test "a current threshold that one size lacks is refused by name" with scenarios {
+  with_candidates(() => {
+    expect run_command("recommend first second --current 8")
+      == refusal("--current 8 wasn't timed at 40 limbs")
+  })
+}
+
+test "a disputed loss rules a threshold out, even the current one" with scenarios {
+  option = each("", " --current 16")
   findings = ["No threshold can be recommended."]
   with_candidates(() => {
-    expect run_command("recommend long short short")
+    expect run_command("recommend long short short{option}")
       == CommandResult { ..recommended(disputed_lines, findings), exit_code: 4 }
   })
 }
@@ -603,7 +638,7 @@ test "exactly 1% behind the best is within 1%" with scenarios {
 }
 
 test "advice that nobody reads is a failed write" with scenarios {
-  arguments = each("wide", "long")
+  arguments = each("wide", "long", "wide --current 32")
   with_candidates(() => {
     process = start_command("recommend {arguments}")
     process.close_output()

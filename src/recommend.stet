@@ -11,6 +11,8 @@ pub fn text(sizes: [SizeSummary], judged: [Candidate], chosen: Advice) -> Text {
 fn sentence(chosen: Advice) -> Text {
   match chosen {
     :use(threshold) => "Use threshold {threshold}."
+    :keep(threshold) => "Keep threshold {threshold}."
+    :change(current, better) => "Change threshold {current} to {better}."
     :nothing => "No threshold can be recommended."
   }
 }
