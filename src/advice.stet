@@ -16,6 +16,14 @@ pub fn Advice.advised(self) -> Int? {
   }
 }
 
+pub fn Advice.named(self) -> List<Int> {
+  match self {
+    :use(threshold) | :keep(threshold) => [threshold]
+    :change(current, better) => [current, better]
+    :nothing => []
+  }
+}
+
 // `current` is the threshold that's in use, if the user gave one.
 pub fn advise(judged: [Candidate], current: Int?) -> Advice {
   claim (result is :nothing)

@@ -92,7 +92,7 @@ fn is_loss(size: SizeSummary, threshold: Int) -> Bool {
 }
 
 fn verdicts(sizes: [SizeSummary], threshold: Int) -> List<Outcome?> {
-  sizes.map(size => size.split_score(threshold)?.outcome)
+  sizes.map(size => size.verdict(threshold))
 }
 
 fn ratios(sizes: [SizeSummary], threshold: Int) -> List<F64> {

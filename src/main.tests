@@ -560,6 +560,8 @@ const partial_lines = """
   t=24: 1.08 on average, 1.11 at worst
   """
 
+const noise_at_24 = "The timings were too noisy to tell at 24 limbs. Try more time or more rounds."
+
 fn recommended(lines: Str, findings: [Str]) -> CommandResult {
   CommandResult { stdout: "{lines}\n\n{findings.join("\n")}\n" }
 }
@@ -613,7 +615,7 @@ test "a current threshold that one size lacks is refused by name" with scenarios
 
 test "a disputed loss rules a threshold out, even the current one" with scenarios {
   option = each("", " --current 16")
-  findings = ["No threshold can be recommended."]
+  findings = ["No threshold can be recommended.", noise_at_24]
   with_candidates(() => {
     expect run_command("recommend long short short{option}")
       == CommandResult { ..recommended(disputed_lines, findings), exit_code: 4 }
@@ -621,9 +623,31 @@ test "a disputed loss rules a threshold out, even the current one" with scenario
 }
 
 test "a threshold that one size lacks isn't advised" with scenarios {
-  findings = ["Use threshold 16.", "To look for a better one, measure with --thresholds 9..23."]
+  findings = [
+    "Use threshold 16.",
+    "To look for a better one, measure with --thresholds 9..23.",
+    noise_at_24,
+  ]
   with_candidates(() => {
     expect run_command("recommend first second") == recommended(partial_lines, findings)
+  })
+}
+
+test "a threshold's own noise is flagged just if the advice names it, and it splits"
+    with scenarios {
+  var timed =
+    steady_run(1, [8, 24], [(16, [800.0, 1000.0]), (24, [800.0, 1000.0]), (32, [800.0, 900.0])])
+  for at in 0..2 {
+    timed.rows[at].hybrids[1].times = repeating(Pace.noise.pattern, 6)
+  }
+
+  lines = "t=8: 1.25 on average, 1.25 at worst\nt=24: not reliably faster"
+  next = "To look for a better one, measure with --thresholds 2..23."
+  with_tool(() => {
+    write_file("timed", saved.encode([timed]))
+    expect run_command("recommend timed") == recommended(lines, ["Use threshold 8.", next])
+    expect run_command("recommend timed --current 24").stdout
+      == recommended(lines, ["Change threshold 24 to 8.", next, noise_at_24]).stdout
   })
 }
 

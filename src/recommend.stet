@@ -1,11 +1,13 @@
 // The text that `recommend` prints.
 import ./advice { Advice }
 import ./candidates { Candidate, Standing }
+import ./report
 import ./summary { SizeSummary }
 
 pub fn text(sizes: [SizeSummary], judged: [Candidate], chosen: Advice) -> Text {
   lines = judged.map(candidate => "t={candidate.threshold}: {describe(candidate.standing)}\n")
-  "{lines.join("")}\n{sentence(chosen)}\n{next_step(sizes, judged, chosen)}"
+  warning = report.noise_warning(sizes, chosen.named())
+  "{lines.join("")}\n{sentence(chosen)}\n{next_step(sizes, judged, chosen)}{warning}"
 }
 
 fn sentence(chosen: Advice) -> Text {

@@ -111,27 +111,34 @@ proof fn verdict_counts(sizes: [SizeSummary], verdicts: [Outcome?]) {
   if sizes.size > 0 { verdict_counts(sizes[1..], verdicts[1..]) }
 }
 
-pub fn noise_warning(sizes: [SizeSummary]) -> Text {
+// Noise in one of the `named` thresholds counts even at a size where another was faster.
+pub fn noise_warning(sizes: [SizeSummary], named: [Int] = []) -> Text {
   // It lists the sizes that were too noisy to tell, if there are any.
-  claim result.is_empty() == noisy_sizes(sizes).is_empty()
+  claim result.is_empty() == noisy_sizes(sizes, named).is_empty()
   claim result.is_empty()
     or result.starts_with(
-      "The timings were too noisy to tell at {listed(noisy_sizes(sizes))} limbs."
+      "The timings were too noisy to tell at {listed(noisy_sizes(sizes, named))} limbs."
     )
 
-  noisy = noisy_sizes(sizes)
+  noisy = noisy_sizes(sizes, named)
   if noisy.is_empty() { return "" }
   "The timings were too noisy to tell at {listed(noisy)} limbs. Try more time or more rounds.\n"
 }
 
-fn noisy_sizes(sizes: [SizeSummary]) -> List<Count> {
+fn noisy_sizes(sizes: [SizeSummary], named: [Int]) -> List<Count> {
   claim every limbs: Count {
     result.has(limbs) == any size in sizes {
-      size.limbs == limbs and size.has_split(:noisy) and not size.has_split(:faster)
+      size.limbs == limbs
+        and ((size.has_split(:noisy) and not size.has_split(:faster))
+          or any threshold in named { size.verdict(threshold) is some(:noisy) })
     }
   }
 
-  sizes.filter_map(size => if size.recursion() is some(:noisy) { size.limbs } else { none })
+  sizes.filter_map(size => {
+    is_noisy = size.recursion() is some(:noisy)
+      or named.any(threshold => size.verdict(threshold) is some(:noisy))
+    if is_noisy { size.limbs } else { none }
+  })
 }
 
 fn listed(counts: [Count]) -> Text { counts.map(count => "{count}").join(", ") }

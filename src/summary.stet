@@ -201,6 +201,8 @@ pub fn SizeSummary.split_score(self, threshold: Int) -> Score? {
   if karatsuba.recurses(@limbs, threshold) { @scores.get(:hybrid(threshold)) } else { none }
 }
 
+pub fn SizeSummary.verdict(self, threshold: Int) -> Outcome? { @split_score(threshold)?.outcome }
+
 // How recursion did at this size, which is none if no threshold was low enough to try it. A hybrid
 // that doesn't split is schoolbook under another name, so a win of its own is luck.
 pub fn SizeSummary.recursion(self) -> Outcome? {
