@@ -36,6 +36,11 @@ pub fn Counts.list(self) -> List<Count> {
   counts
 }
 
+// This doesn't list the counts, so a range may be as wide as you like.
+pub fn Counts.has(self, count: Count) -> Bool {
+  @spans.any(span => span.first <= count <= span.last and (count - span.first) % span.step == 0)
+}
+
 fn Span.list(self) -> List<Count> {
   List.filled_by((@last - @first) / @step + 1, i => Count(@first + i * @step))
 }

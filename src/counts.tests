@@ -9,6 +9,12 @@ test "counts and ranges are expanded, sorted and listed once" {
   expect listed("32,4,2..5,4") == [2, 3, 4, 5, 32]
 }
 
+test "counts have just those that they list" {
+  text = each("7", "3..6", "8..24:8", "9..23:8", "32,4,2..5,10..20:3")
+  counts = Counts.read(text) else panic("it's well formed")
+  for count in 1..40 { expect counts.has(count) == counts.list().has(count) }
+}
+
 test "a malformed list is refused" {
   text = each("", "0", "-4", "4,", "8..", "..8", "8..4", "4..8:0", "4..8:", "4:2", "1..2..3", "a")
   expect listed(text) is none

@@ -44,6 +44,7 @@ data Merge {
 
 // A message about `current` has to name it, and the parser's own messages leave a bad number out.
 data Recommend {
+  sizes: Counts?,  // only these sizes matter, as in 8,16,24 or 8..64:4
   current: Text?,  // the threshold that you use today, to be kept or changed
 }
 
@@ -65,7 +66,7 @@ Measure is cli.Cli {
 }
 
 Merge is cli.Cli
-Recommend is cli.Cli { current as "--current N" }
+Recommend is cli.Cli { sizes as "-s --sizes COUNTS", current as "--current N" }
 Verify is cli.Cli { thresholds as "-t --thresholds COUNTS" }
 
 // The ways that a run can fail. Each one holds the message for the user.
@@ -185,6 +186,18 @@ fn run_merge(reports: [cli.File], options: Merge) {
   save_and_print(load_runs(reports), options.save?.path(), reports)
 }
 
+// Two runs that differ only at other sizes become the same run, so it counts once.
+fn only_sizes(all_runs: [Run], sizes: Counts) -> List<Run> {
+  claim if succeeds { runs.are_distinct(result) }
+
+  narrowed = saved.distinct_runs(all_runs.map(run => run.only(sizes)))
+  if narrowed.all(run => run.rows.is_empty()) {
+    fail Failure.bad_input("--sizes names none of the sizes in the reports")
+  }
+
+  narrowed
+}
+
 // Without its timings, there's no telling whether the threshold in use should change.
 fn current_threshold(written: Str, judged: [Candidate]) -> Int {
   current = judged.first_where(candidate => candidate.threshold == written.to_int())
@@ -199,7 +212,9 @@ fn current_threshold(written: Str, judged: [Candidate]) -> Int {
 
 // Returns the exit code.
 fn run_recommend(reports: [cli.File], options: Recommend) -> u8 {
-  sizes = summary.summarize(load_runs(reports))
+  var all_runs = load_runs(reports)
+  if options.sizes is some(wanted) { all_runs = only_sizes(all_runs, wanted) }
+  sizes = summary.summarize(all_runs)
   judged = candidates.judge_all(sizes)
   current = options.current.map(written => current_threshold(written, judged))
   chosen = advice.advise(judged, current)

@@ -651,6 +651,50 @@ test "a threshold's own noise is flagged just if the advice names it, and it spl
   })
 }
 
+test "only the sizes that matter count, however wide their range" with scenarios {
+  option = each("--sizes 24..100", "-s 24..48:8", "-s 24..70368744177664")
+  lines = """
+    t=8: 1.57 on average, 1.25 at worst
+    t=16: 1.38 on average, 1.25 at worst
+    t=32: 1.18 on average, 1.25 at worst
+    t=64: not tried
+    """
+  findings = ["Use threshold 8.", "To look for a better one, measure with --thresholds 2..15."]
+  with_candidates(() => {
+    expect run_command("recommend wide {option}") == recommended(lines, findings)
+  })
+}
+
+test "a threshold that only other sizes have isn't listed" with scenarios {
+  findings = ["No threshold can be recommended."]
+  with_candidates(() => {
+    expect run_command("recommend first second -s 40").stdout
+      == recommended("t=16: not reliably faster\nt=24: not reliably faster", findings).stdout
+    expect run_command("recommend first second -s 40 --current 8")
+      == refusal("--current 8 isn't one of the thresholds that were timed")
+  })
+}
+
+test "a run and a copy with fewer sizes count once at the sizes that they share" with scenarios {
+  whole = short_run(1)
+  with_tool(() => {
+    write_file("part", saved.encode([Run { ..whole, rows: whole.rows[1..] }]))
+    expect run_command("recommend a part -s 16,24") == run_command("recommend part")
+    expect run_command("recommend a part -s 16,24").exit_code == 4
+    expect run_command("recommend a b -s 16,24").exit_code == 0
+  })
+}
+
+test "recommend refuses sizes that are malformed, or that no report has" with scenarios {
+  with_candidates(() => {
+    expect run_command("recommend wide -s 9..15,49..99")
+      == refusal("--sizes names none of the sizes in the reports")
+    result = run_command("recommend wide --sizes {each("0", "9..3", "x")}")
+    expect result.exit_code == 2 and result.stdout == ""
+    expect result.stderr.starts_with("karatsuba: --sizes")
+  })
+}
+
 test "exactly 1% behind the best is within 1%" with scenarios {
   fast = F64(100 * each(2..=9))
   times: List<F64> = [fast, fast + fast / 100.0, fast + fast / 100.0 + 0.001]

@@ -1,6 +1,6 @@
 // The timings that one run of the tool collects.
 import extra/timing
-import ./counts { Count }
+import ./counts { Count, Counts }
 import ./method { Method }
 
 pub type Nanoseconds = F64 where it >= 0.0, "can't be negative"
@@ -23,6 +23,13 @@ pub data Run { seed: Int, rows: List<Row> }
 // A run that's in a list twice would pass for more evidence.
 pub spec fn are_distinct(all_runs: [Run]) -> Bool {
   every later in 0..all_runs.size { not all_runs[..later].has(all_runs[later]) }
+}
+
+// The run as if it had timed no other sizes.
+pub fn Run.only(self, sizes: Counts) -> Run {
+  claim result.seed == @seed, identical(result.rows, @rows.filter(row => sizes.has(row.limbs)))
+
+  Run { seed: @seed, rows: @rows.filter(row => sizes.has(row.limbs)) }
 }
 
 pub fn Times.to_case(self, name: Str = "") -> timing.Case {
