@@ -3,9 +3,11 @@ import server/scenarios {
   CommandResult, becomes_true, check_all_or_nothing, check_concurrent, main_host, read_file,
   run_command, start_command, write_file,
 }
+import random
 import sim
 import ./made_up { repeating, row }
 import ./plain
+import ./plain_advice
 import ./samples { any_word }
 
 const numbers = "# a comment\n6 7\r\n\n  0xFFFFFFFFFFFFFFFF\t18446744073709551615 # full\n0 0x12"
@@ -721,6 +723,85 @@ test "recommend refuses a bad report" with scenarios {
     result = run_command("recommend wide numbers")
     expect result.exit_code == 2 and result.stdout == ""
     expect result.stderr.contains("numbers isn't a saved report")
+  })
+}
+
+const drawn_sizes: List<counts.Count> = [1, 4, 6, 8, 12]
+const drawn_thresholds: List<counts.Count> = [1, 2, 4, 5, 6, 8, 16]
+
+// Against 1000 ns, these are wins that are about 1% and 3% apart.
+const close_wins: List<F64> = [803.0, 807.0, 813.0, 823.0, 829.0, 853.0]
+
+// Mostly wins, so that there's often something to advise. The rest repeat one of `oddities`.
+fn drawn_run(edit rng: random.Rng, thresholds: [counts.Count], oddities: [List<F64>]) -> Run {
+  rounds = [3, 6, 6, 30][rng.below(4)]
+  var rows = List<runs.Row>()
+  for limbs in drawn_sizes.filter(_ => rng.below(5) > 0) {
+    hybrids = thresholds.filter(_ => rng.below(12) > 0).map(threshold => {
+      win: List<F64> = [close_wins[rng.below(close_wins.size)]]
+      pattern = if rng.below(5) > 0 { win } else { oddities[rng.below(oddities.size)] }
+      runs.Hybrid { threshold, times: repeating(pattern, rounds) }
+    })
+
+    rows.push(runs.Row {
+      ..row(limbs, [], rounds),
+      schoolbook: repeating([1000.0], rounds),
+      hybrids,
+    })
+  }
+
+  Run { seed: rng.below(2), rows }
+}
+
+fn drawn_runs(edit rng: random.Rng, oddities: [List<F64>]) -> List<Run> {
+  thresholds = drawn_thresholds.filter(_ => rng.below(3) > 0)
+  List.filled_by(1 + rng.below(3), _ => drawn_run(edit rng, thresholds, oddities))
+}
+
+// Saves each run as a report of its own, and recommends from them all.
+fn recommend_from(all_runs: [Run], options: Str) -> CommandResult {
+  for at, timed in all_runs { write_file("run{at}", saved.encode([timed])) }
+  run_command("recommend {List.filled_by(all_runs.size, at => "run{at}").join(" ")}{options}")
+}
+
+test "recommend agrees with the plain version" with scenarios {
+  var rng = random.new(each(0..20))
+  oddities: List<List<F64>> = [[1003.0], [1249.0], [1249.0], [631.0, 1601.0], [0.0]]
+  with_tool(() => {
+    for _ in 0..25 {
+      all_runs = drawn_runs(edit rng, oddities)
+      some_sizes: List<Int> =
+        drawn_sizes.filter_map(limbs => if rng.below(3) > 0 { Int(limbs) } else { none })
+      wanted: List<Int>? = if rng.below(3) == 0 { some_sizes + [7] } else { none }
+      current: Int? = if rng.below(2) == 0 { drawn_thresholds[rng.below(7)] } else { none }
+
+      var options = ""
+      if wanted is some(sizes) { options.add(" -s {sizes.map(limbs => "{limbs}").join(",")}") }
+      if current is some(used) { options.add(" --current {used}") }
+      result = recommend_from(all_runs, options)
+      expect (result.stdout, Int(result.exit_code))
+        == plain_advice.recommend(all_runs, wanted, current)
+      trace(
+        "K {result.exit_code} {result.stdout.contains("Keep")} {result.stdout.contains("noisy")}"
+      )
+    }
+  })
+}
+
+test "neither the order of the runs nor their repeats change the advice" (seed: u16)
+    with scenarios {
+  var rng = random.new(seed)
+  oddities: List<List<F64>> = [[1000.0], [1250.0], [0.0, 800.0], [-0.0, 900.0], [5e-324, 1.7e308]]
+  all_runs = drawn_runs(edit rng, oddities) + drawn_runs(edit rng, oddities)
+  var mixed = all_runs + all_runs.filter(_ => rng.below(2) == 0)
+  rng.shuffle(edit mixed)
+  options = ["", " --current 4", " -s 4..8"][rng.below(3)]
+  with_tool(() => {
+    result = recommend_from(all_runs, options)
+    expect recommend_from(mixed, options) == result
+
+    write_file("together", saved.encode(mixed))
+    expect run_command("recommend together together{options}") == result
   })
 }
 
