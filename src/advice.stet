@@ -41,7 +41,7 @@ pub fn advise(judged: [Candidate], current: Int?) -> Advice {
     }
   }
 
-  best = judged.filter_map(candidate => candidate.average()).max() else return :nothing
+  best = best_average(judged) else return :nothing
   chosen = thresholds_near(judged, best, margin_to_use).max() else panic("the best is near itself")
   used = current else return :use(chosen)
   if thresholds_near(judged, best, margin_to_keep).has(used) { return :keep(used) }
@@ -49,19 +49,57 @@ pub fn advise(judged: [Candidate], current: Int?) -> Advice {
 }
 
 fn thresholds_near(judged: [Candidate], best: F64, margin: F64) -> List<Int> {
-  judged
-    .filter(candidate => candidate.average() is some(own) and not is_above(best, own * margin))
-    .map(candidate => candidate.threshold)
+  proved require is_best(judged, best)
+  claim every threshold: Int {
+    result.has(threshold) == is_within(judged, threshold, margin)
+  }
+
+  prove every candidate in judged {
+    is_near(candidate, best, margin) == keeps_up(judged, candidate, margin)
+  } by {
+    near_best(judged, candidate, best, margin)
+  }
+
+  judged.filter(candidate => is_near(candidate, best, margin)).map(candidate => candidate.threshold)
 }
 
-// It isn't ruled out, and no other that isn't has an average over `margin` times its own.
+fn is_near(candidate: Candidate, best: F64, margin: F64) -> Bool {
+  candidate.average() is some(own) and not is_above(best, own * margin)
+}
+
+// To keep up with the best is to keep up with them all.
+proof fn near_best(judged: [Candidate], candidate: Candidate, best: F64, margin: F64) {
+  require is_best(judged, best)
+  claim is_near(candidate, best, margin) == keeps_up(judged, candidate, margin)
+}
+
+fn best_average(judged: [Candidate]) -> F64? {
+  claim (result is none) == every candidate in judged { candidate.standing is not :viable(_, _) }
+  claim if result is some(best) { is_best(judged, best) }
+
+  judged.filter_map(candidate => candidate.average()).max()
+}
+
+spec fn is_best(judged: [Candidate], best: F64) -> Bool {
+  (any other in judged {
+    other.standing is :viable(theirs, _) and identical(F64(theirs), best)
+  })
+    and every other in judged {
+      if other.standing is :viable(theirs, _) { theirs <= best }
+    }
+}
+
 pub spec fn is_within(judged: [Candidate], threshold: Int, margin: F64) -> Bool {
   any candidate in judged {
-    candidate.threshold == threshold
-      and candidate.standing is :viable(own, _)
-      and every other in judged {
-        not (other.standing is :viable(theirs, _) and is_above(theirs, own * margin))
-      }
+    candidate.threshold == threshold and keeps_up(judged, candidate, margin)
+  }
+}
+
+// It isn't ruled out, and no other that isn't has an average over `margin` times its own, by more
+// than rounding.
+spec fn keeps_up(judged: [Candidate], candidate: Candidate, margin: F64) -> Bool {
+  candidate.standing is :viable(own, _) and every other in judged {
+    not (other.standing is :viable(theirs, _) and theirs > own * margin * 1.000_000_000_001)
   }
 }
 

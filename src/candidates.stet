@@ -32,6 +32,8 @@ pub fn judge_all(sizes: [SizeSummary]) -> List<Candidate> {
     identical(candidate.standing, judge(sizes, candidate.threshold))
   }
 
+  claim result.map(candidate => candidate.threshold) == summary.thresholds_of(sizes)
+
   summary.thresholds_of(sizes)
     .map(threshold => Candidate { threshold, standing: judge(sizes, threshold) })
 }
@@ -78,9 +80,10 @@ pub spec fn is_safe(sizes: [SizeSummary], threshold: Int) -> Bool {
         and score.pooled_outcome() != :slower)
   }
 
+  own_verdicts = sizes.map(size => size.verdict(threshold))
   never_lost
     and average(sizes, threshold) > 1.0
-    and any at in 0..sizes.size { summary.wins_reliably_from(verdicts(sizes, threshold), at) }
+    and any at in 0..sizes.size { summary.wins_reliably_from(own_verdicts, at) }
 }
 
 fn is_untimed(size: SizeSummary, threshold: Int) -> Bool {

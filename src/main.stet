@@ -212,6 +212,22 @@ fn current_threshold(written: Str, judged: [Candidate]) -> Int {
 
 // Returns the exit code.
 fn run_recommend(reports: [cli.File], options: Recommend) -> u8 {
+  // What's printed advises only a threshold that's safe, and is within 1%, or 3% if it's kept.
+  claim before print(printed) { last recommend.text returned made and printed == made }
+  claim before recommend.text(shown, _, _) {
+    last summary.summarize returned found and identical(shown, found)
+  }
+
+  claim before recommend.text(shown, _, given) {
+    if given.advised() is some(threshold) {
+      margin = if given is :keep(_) { 1.03 } else { 1.01 }
+      candidates.is_safe(shown, threshold)
+        and advice.is_within(candidates.judge_all(shown), threshold, margin)
+    }
+  }
+
+  claim if fails :bad_input(_) { print never called }
+
   var all_runs = load_runs(reports)
   if options.sizes is some(wanted) { all_runs = only_sizes(all_runs, wanted) }
   sizes = summary.summarize(all_runs)

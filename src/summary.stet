@@ -26,6 +26,14 @@ pub fn summarize(all_runs: [Run]) -> List<SizeSummary> {
     }
   }
 
+  // A dispute never hides what the pooled rounds showed.
+  claim every size in result {
+    pools_of(all_runs).get(size.limbs) is some(pool) and every method: Method {
+      size.scores.get(method).map(score => score.pooled_outcome())
+        == pool.contests.get(method).map(each_run => overall_score(each_run).pooled_outcome())
+    }
+  }
+
   // However long some runs were, a method is never faster where some found it slower, unless more
   // found it faster.
   claim every size in result {
@@ -131,6 +139,11 @@ fn Pool.summary(self, limbs: Count) -> SizeSummary {
       == @contests.get(method).map(each_run => overall_score(each_run).outcome)
   }
 
+  claim every method: Method {
+    result.scores.get(method).map(score => score.pooled_outcome())
+      == @contests.get(method).map(each_run => overall_score(each_run).pooled_outcome())
+  }
+
   claim every method, score in result.scores {
     score.outcome != :faster or runs_support_win(@held(method))
   }
@@ -183,9 +196,25 @@ spec fn runs_support_win(each_run: [Contest]) -> Bool {
 
 // Each threshold that was timed at any size, in ascending order.
 pub fn thresholds_of(sizes: [SizeSummary]) -> List<Int> {
+  claim every threshold: Int {
+    result.has(threshold) == any size in sizes { size.scores.has(:hybrid(threshold)) }
+  }
+
   var thresholds = Set<Int>()
-  for size in sizes {
+  for done, size in sizes {
+    invariant every threshold: Int {
+      thresholds.has(threshold)
+        == any earlier in sizes[..done] { earlier.scores.has(:hybrid(threshold)) }
+    }
+
+    spec before = thresholds
     for method, _ in size.scores {
+      invariant every threshold: Int {
+        thresholds.has(threshold)
+          == (before.has(threshold)
+            or (size.scores.has(:hybrid(threshold)) and not _rest.has(:hybrid(threshold))))
+      }
+
       if method is :hybrid(threshold) { thresholds.add(threshold) }
     }
   }
@@ -201,7 +230,12 @@ pub fn SizeSummary.split_score(self, threshold: Int) -> Score? {
   if karatsuba.recurses(@limbs, threshold) { @scores.get(:hybrid(threshold)) } else { none }
 }
 
-pub fn SizeSummary.verdict(self, threshold: Int) -> Outcome? { @split_score(threshold)?.outcome }
+pub fn SizeSummary.verdict(self, threshold: Int) -> Outcome? {
+  spec hybrid = Method.hybrid(threshold)
+  claim result == if hybrid.splits(@limbs) { @scores.get(hybrid)?.outcome } else { none }
+
+  @split_score(threshold)?.outcome
+}
 
 // How recursion did at this size, which is none if no threshold was low enough to try it. A hybrid
 // that doesn't split is schoolbook under another name, so a win of its own is luck.
