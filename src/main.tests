@@ -781,9 +781,6 @@ test "recommend agrees with the plain version" with scenarios {
       result = recommend_from(all_runs, options)
       expect (result.stdout, Int(result.exit_code))
         == plain_advice.recommend(all_runs, wanted, current)
-      trace(
-        "K {result.exit_code} {result.stdout.contains("Keep")} {result.stdout.contains("noisy")}"
-      )
     }
   })
 }
