@@ -717,6 +717,14 @@ test "advice that nobody reads is a failed write" with scenarios {
   })
 }
 
+test "a report with no thresholds gets no advice" with scenarios {
+  rows: List<runs.Row> = each([], [row(8, [])])
+  with_tool(() => {
+    expect recommend_from([Run { seed: 0, rows }], "")
+      == CommandResult { exit_code: 4, stdout: "\nNo threshold can be recommended.\n" }
+  })
+}
+
 test "recommend refuses a bad report" with scenarios {
   with_candidates(() => {
     expect run_command("recommend wide x") == refusal("\"x\": no such file or folder")

@@ -1,6 +1,7 @@
 #!/bin/sh
-# Measures, saves, merges and compares on a real clock. The machine may be busy, so this only relies
-# on wide gaps: recursion is nearly twice as slow at 2 limbs, and 5 times as fast from 2,048.
+# Measures, saves, merges, recommends and compares on a real clock. The machine may be busy, so this
+# only relies on wide gaps: recursion is nearly twice as slow at 2 limbs, and 5 times as fast from
+# 2,048.
 set -eu
 
 expect_line() {
@@ -16,6 +17,9 @@ done
 "$PROGRAM" merge run1 run2 run3 run4 run5 run6 --save all > out
 expect_line out '^ +2048 .* faster$'
 expect_line out '^Recursion is reliably faster from 2048 limbs\.$'
+
+"$PROGRAM" recommend all > out
+expect_line out '^Use threshold 32\.$'
 
 "$PROGRAM" compare run1 all > out
 expect_line out '^2048 limbs, threshold 32 .* not clear'
