@@ -51,6 +51,7 @@
 - `recommend` refuses a `--current` that isn't listed or is `not timed`, even if every threshold is
   ruled out. One that's ruled out for another reason is to be changed.
 - `recommend` lists thresholds 1 and 2 separately, and each counts as another threshold to measure.
+- `recommend` reads a time of `-0.0`, which `measure` never writes, as 0.
 - Reports with no thresholds get `No threshold can be recommended.`
 - Averages are compared to 12 digits, so that rounding can't decide a tie. Exactly 1% is within 1%,
   and exactly 1 isn't above 1.

@@ -186,11 +186,8 @@ fn run_merge(reports: [cli.File], options: Merge) {
   save_and_print(load_runs(reports), options.save?.path(), reports)
 }
 
-// Two runs that differ only at other sizes become the same run, so it counts once.
 fn only_sizes(all_runs: [Run], sizes: Counts) -> List<Run> {
-  claim if succeeds { runs.are_distinct(result) }
-
-  narrowed = saved.distinct_runs(all_runs.map(run => run.only(sizes)))
+  narrowed = all_runs.map(run => run.only(sizes))
   if narrowed.all(run => run.rows.is_empty()) {
     fail Failure.bad_input("--sizes names none of the sizes in the reports")
   }
@@ -228,9 +225,11 @@ fn run_recommend(reports: [cli.File], options: Recommend) -> u8 {
 
   claim if fails :bad_input(_) { print never called }
 
-  var all_runs = load_runs(reports)
+  var all_runs = load_runs(reports).map(run => run.without_negative_zeros())
   if options.sizes is some(wanted) { all_runs = only_sizes(all_runs, wanted) }
-  sizes = summary.summarize(all_runs)
+
+  // Runs that differed only at other sizes are now the same run.
+  sizes = summary.summarize(saved.distinct_runs(all_runs))
   judged = candidates.judge_all(sizes)
   current = options.current.map(written => current_threshold(written, judged))
   chosen = advice.advise(judged, current)

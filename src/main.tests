@@ -717,6 +717,18 @@ test "advice that nobody reads is a failed write" with scenarios {
   })
 }
 
+test "the order doesn't matter for two copies of a run that write zero differently" with scenarios {
+  copies = [0.0, -0.0].map(zero => {
+    hybrids: List<(counts.Count, List<F64>)> = [(8, [zero, 80.0, 80.0, 80.0, 80.0, 80.0])]
+    Run { seed: 1, rows: [row(8, hybrids, rounds: 6), row(16, hybrids, rounds: 6)] }
+  })
+
+  with_tool(() => {
+    expect recommend_from(copies, "") == recommend_from(copies[..1], "")
+    expect recommend_from(copies.reversed(), "") == recommend_from(copies[..1], "")
+  })
+}
+
 test "a report with no thresholds gets no advice" with scenarios {
   rows: List<runs.Row> = each([], [row(8, [])])
   with_tool(() => {

@@ -32,6 +32,22 @@ pub fn Run.only(self, sizes: Counts) -> Run {
   Run { seed: @seed, rows: @rows.filter(row => sizes.has(row.limbs)) }
 }
 
+// A time of -0.0 equals 0.0, but turns its round's ratio negative. Without this, it would matter
+// which of two equal runs was kept.
+pub fn Run.without_negative_zeros(self) -> Run {
+  rows = @rows.map(row => Row {
+    ..row,
+    schoolbook: row.schoolbook.unsigned(),
+    hybrids: row.hybrids.map(hybrid => Hybrid { ..hybrid, times: hybrid.times.unsigned() }),
+  })
+
+  Run { seed: @seed, rows }
+}
+
+fn Times.unsigned(self) -> Times {
+  Times { rounds_ns: @rounds_ns.map(ns => Nanoseconds(ns.abs())), overhead_ns: @overhead_ns }
+}
+
 pub fn Times.to_case(self, name: Str = "") -> timing.Case {
   claim result.samples_ns.size == @rounds_ns.size, identical(result.overhead_ns, F64(@overhead_ns))
   claim every round, ns in @rounds_ns { identical(result.samples_ns[round], F64(ns)) }
