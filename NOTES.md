@@ -1,9 +1,9 @@
 # Notes
 
 ## Open questions
-- Should `recommend` rule out a threshold whose ratio is far below 1 at a size that's only too
-  noisy? Today it doesn't, since only a pooled `slower` does that. So one that's 0.80 at 16 limbs,
-  in scattered rounds, and wins at 24 and 32, may be advised, with `0.80 at worst` and the warning.
+- Should `--define` be silent about noise? Standard output has no room for the warning, but rule 5
+  says that a noisy size is flagged. So today the warning goes to standard error, before any error
+  message, and doesn't change the exit code.
 
 ## Rules that must always hold
 1. A product is exact. No carry is lost, and none overflows a limb.
@@ -23,6 +23,8 @@
     size that matters and where it splits, or that isn't reliably faster.
 12. The best average is at most 1% above an advised threshold's, or 3% if it's kept.
 13. The order of the reports, and repeats of a run, never change what `recommend` prints.
+14. The header gets the same threshold that the same command advises without `--define`.
+15. With `--define`, standard output never holds anything but that one line.
 
 ## Other rules
 - Sizes and thresholds are sorted, and each is used once. They're from 1 to 2^46, above which no
@@ -52,7 +54,9 @@
   ruled out. One that's ruled out for another reason is to be changed.
 - `recommend` lists thresholds 1 and 2 separately, and each counts as another threshold to measure.
 - `recommend` reads a time of `-0.0`, which `measure` never writes, as 0.
-- Reports with no thresholds get `No threshold can be recommended.`
+- A ratio below 1 doesn't by itself rule a threshold out. It takes a pooled `slower`.
+- With no thresholds in the reports, none can be recommended.
+- `--help` with `--define` is a bad option, since the help would end up in the header.
 - Averages are compared to 12 digits, so that rounding can't decide a tie. Exactly 1% is within 1%,
   and exactly 1 isn't above 1.
 - A line of `verify`'s input ends with LF or CR LF. A lone CR is a space, and doesn't end a comment.
