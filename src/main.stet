@@ -4,7 +4,7 @@ import cores
 import io
 import system
 import extra/timing
-import ./advice
+import ./advice { Advice }
 import ./batches
 import ./candidates { Candidate }
 import ./compare
@@ -13,7 +13,7 @@ import ./counts { Counts }
 import ./measure
 import ./natural { Disagreement }
 import ./output { Output }
-import ./recommend
+import ./recommend { MacroName }
 import ./report
 import ./runs { Run }
 import ./saved
@@ -44,8 +44,9 @@ data Merge {
 
 // A message about `current` has to name it, and the parser's own messages leave a bad number out.
 data Recommend {
-  sizes: Counts?,  // only these sizes matter, as in 8,16,24 or 8..64:4
-  current: Text?,  // the threshold that you use today, to be kept or changed
+  sizes: Counts?,      // only these sizes matter, as in 8,16,24 or 8..64:4
+  current: Text?,      // the threshold that you use today, to be kept or changed
+  define: MacroName?,  // print only a #define of NAME as the advised threshold
 }
 
 data Verify {
@@ -66,11 +67,15 @@ Measure is cli.Cli {
 }
 
 Merge is cli.Cli
-Recommend is cli.Cli { sizes as "-s --sizes COUNTS", current as "--current N" }
+
+Recommend is cli.Cli {
+  sizes as "-s --sizes COUNTS", current as "--current N", define as "--define NAME"
+}
+
 Verify is cli.Cli { thresholds as "-t --thresholds COUNTS" }
 
 // The ways that a run can fail. Each one holds the message for the user.
-type Failure = disagreement(Text) | bad_input(Text) | write_failed(Text)
+type Failure = disagreement(Text) | bad_input(Text) | write_failed(Text) | no_advice(Text)
 
 fn describe(disagreement: Disagreement) -> Text {
   sizes = "{disagreement.a_size} and {disagreement.b_size} limbs"
@@ -207,6 +212,11 @@ fn current_threshold(written: Str, judged: [Candidate]) -> Int {
   current.threshold
 }
 
+fn print_definition(name: MacroName, chosen: Advice) {
+  threshold = chosen.advised() else fail Failure.no_advice("no threshold can be recommended")
+  print(recommend.definition(name, threshold))
+}
+
 // Returns the exit code.
 fn run_recommend(reports: [cli.File], options: Recommend) -> u8 {
   // What's printed advises only a threshold that's safe, and is within 1%, or 3% if it's kept.
@@ -233,6 +243,11 @@ fn run_recommend(reports: [cli.File], options: Recommend) -> u8 {
   judged = candidates.judge_all(sizes)
   current = options.current.map(written => current_threshold(written, judged))
   chosen = advice.advise(judged, current)
+  if options.define is some(name) {
+    print_definition(name, chosen)
+    return 0  // Even after a change, since the header now has the new threshold.
+  }
+
   print(recommend.text(sizes, judged, chosen))
   match chosen {
     :use(_) | :keep(_) => 0
@@ -310,6 +325,7 @@ fn main() -> u8 {
       :disagreement(message) => report_error(1, message)
       :bad_input(message) => report_error(2, message)
       :write_failed(message) => report_error(3, message)
+      :no_advice(message) => report_error(4, message)
     }
   }
 }

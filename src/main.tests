@@ -708,7 +708,7 @@ test "exactly 1% behind the best is within 1%" with scenarios {
 }
 
 test "advice that nobody reads is a failed write" with scenarios {
-  arguments = each("wide", "long", "wide --current 32")
+  arguments = each("wide", "long", "wide --current 32", "wide --define T")
   with_candidates(() => {
     process = start_command("recommend {arguments}")
     process.close_output()
@@ -743,6 +743,61 @@ test "recommend refuses a bad report" with scenarios {
     result = run_command("recommend wide numbers")
     expect result.exit_code == 2 and result.stdout == ""
     expect result.stderr.contains("numbers isn't a saved report")
+  })
+}
+
+const no_advice = "karatsuba: no threshold can be recommended\n"
+
+test "--define prints only the threshold to use, to keep or to change to" with scenarios {
+  (arguments, line) = each(
+    ("wide --define KARATSUBA_THRESHOLD", "#define KARATSUBA_THRESHOLD 16\n"),
+    ("close --current 18 --define MUL_TOOM22", "#define MUL_TOOM22 18\n"),
+    ("wide --current 32 --define _kara_cutoff", "#define _kara_cutoff 16\n"),
+    ("wide --sizes 24..100 --define T", "#define T 8\n"),
+  )
+  with_candidates(() => {
+    expect run_command("recommend {arguments}") == CommandResult { stdout: line }
+  })
+}
+
+test "--define prints nothing if no threshold can be recommended" with scenarios {
+  with_candidates(() => {
+    expect run_command("recommend wide --sizes 8{each("", " --current 8")} --define T")
+      == CommandResult { exit_code: 4, stderr: no_advice }
+  })
+}
+
+test "--define prints any identifier as it was written" with scenarios {
+  name = each("_", "_9", "azAZ_09", "int", "x".repeat(10_000))
+  with_candidates(() => {
+    expect run_command("recommend wide --define={name}")
+      == CommandResult { stdout: "#define {name} 16\n" }
+  })
+}
+
+test "--define refuses any other name" with scenarios {
+  name = each("2WAY", "MUL THRESHOLD", "", "9", " T", "T\n", "T=1", "F(x)", "$T", "-T", "-h", "Té")
+  with_candidates(() => {
+    result = run_command("recommend wide --define{each(" ", "=")}'{name}'")
+    expect result.exit_code == 2 and result.stdout == ""
+    expect result.stderr.starts_with("karatsuba: --define")
+  })
+}
+
+test "--define leaves the other refusals as they are" with scenarios {
+  arguments = each(
+    "wide --current 20",
+    "first second --current 8",
+    "wide -s 9..15",
+    "wide -s x",
+    "wide x",
+    "wide numbers",
+    "",
+  )
+  with_candidates(() => {
+    result = run_command("recommend {arguments} --define T")
+    expect result.exit_code == 2 and result.stdout == ""
+    expect result == run_command("recommend {arguments}")
   })
 }
 

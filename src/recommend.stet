@@ -4,6 +4,19 @@ import ./candidates { Candidate, Standing }
 import ./report
 import ./summary { SizeSummary }
 
+pub type MacroName = Text
+  where is_identifier(it),
+    "must be ASCII letters, digits and underscores, and not begin with a digit"
+
+fn is_identifier(name: Str) -> Bool {
+  name.get(0) is some(first)
+    and not first.is_digit()
+    and name.bytes.all(byte => byte.is_letter() or byte.is_digit() or byte == '_')
+}
+
+// The line for a C header.
+pub fn definition(name: MacroName, threshold: Int) -> Text { "#define {name} {threshold}\n" }
+
 pub fn text(sizes: [SizeSummary], judged: [Candidate], chosen: Advice) -> Text {
   lines = judged.map(candidate => "t={candidate.threshold}: {describe(candidate.standing)}\n")
   warning = report.noise_warning(sizes, chosen.named())
