@@ -17,7 +17,7 @@ import ./recommend { MacroName }
 import ./report
 import ./runs { Run }
 import ./saved
-import ./summary
+import ./summary { SizeSummary }
 import ./verify { Batch }
 
 // Finds the limb count at which Karatsuba multiplication starts to beat schoolbook.
@@ -212,7 +212,11 @@ fn current_threshold(written: Str, judged: [Candidate]) -> Int {
   current.threshold
 }
 
-fn print_definition(name: MacroName, chosen: Advice) {
+fn print_definition(name: MacroName, sizes: [SizeSummary], chosen: Advice) {
+  // Noisy sizes still have to be flagged, but not in the header.
+  warning = report.noise_warning(sizes, chosen.named())
+  if not warning.is_empty() { io.print_error("karatsuba: {warning.trim_end()}") }
+
   threshold = chosen.advised() else fail Failure.no_advice("no threshold can be recommended")
   print(recommend.definition(name, threshold))
 }
@@ -244,7 +248,7 @@ fn run_recommend(reports: [cli.File], options: Recommend) -> u8 {
   current = options.current.map(written => current_threshold(written, judged))
   chosen = advice.advise(judged, current)
   if options.define is some(name) {
-    print_definition(name, chosen)
+    print_definition(name, sizes, chosen)
     return 0  // Even after a change, since the header now has the new threshold.
   }
 

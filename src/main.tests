@@ -767,6 +767,16 @@ test "--define prints nothing if no threshold can be recommended" with scenarios
   })
 }
 
+test "--define warns of noise on standard error, with or without advice" with scenarios {
+  warning = "karatsuba: {noise_at_24}\n"
+  with_candidates(() => {
+    expect run_command("recommend first second --define T")
+      == CommandResult { stdout: "#define T 16\n", stderr: warning }
+    expect run_command("recommend long short --define T")
+      == CommandResult { exit_code: 4, stderr: "{warning}{no_advice}" }
+  })
+}
+
 test "--define prints any identifier as it was written" with scenarios {
   name = each("_", "_9", "azAZ_09", "int", "x".repeat(10_000))
   with_candidates(() => {
