@@ -322,8 +322,26 @@ fn report_error(exit_code: u8, message: Str) -> u8 {
   io.report(exit_code, "karatsuba: {system.unquoted_line(message)}")
 }
 
+// The parser gives no options if it's asked for help, so this looks at the arguments themselves.
+fn has_define_option() -> Bool {
+  for argument in Env.args() {
+    if argument == "--" { return false }
+    if argument.cut('=').0 == "--define" { return true }
+  }
+
+  false
+}
+
 fn main() -> u8 {
-  command = cli.read<Command>("karatsuba") catch e { return cli.report(e) }
+  command = cli.read<Command>("karatsuba", prints_help: false) catch e {
+    // The help would end up in the header.
+    if e.reason is :help and has_define_option() {
+      return report_error(2, "--help can't be used with --define")
+    }
+
+    return cli.report(e)
+  }
+
   run(command) catch failure {
     match failure {
       :disagreement(message) => report_error(1, message)

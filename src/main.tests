@@ -811,6 +811,26 @@ test "--define leaves the other refusals as they are" with scenarios {
   })
 }
 
+test "the help never goes into a header" with scenarios {
+  arguments = each(
+    "recommend wide --define T --help",
+    "recommend -h wide --define=T",
+    "recommend wide --define 2WAY -h",
+    "--help recommend wide --define T",
+  )
+  with_candidates(() => {
+    expect run_command(arguments) == refusal("--help can't be used with --define")
+  })
+}
+
+test "the help is printed without --define, and lists it" with scenarios {
+  with_tool(() => {
+    result = run_command("recommend --help{each("", " -- --define")}")
+    expect result.exit_code == 0 and result.stderr == ""
+    expect result.stdout.contains("--define NAME")
+  })
+}
+
 const drawn_sizes: List<counts.Count> = [1, 4, 6, 8, 12]
 const drawn_thresholds: List<counts.Count> = [1, 2, 4, 5, 6, 8, 16]
 
