@@ -886,6 +886,14 @@ test "recommend agrees with the plain version" with scenarios {
       result = recommend_from(all_runs, options)
       expect (result.stdout, Int(result.exit_code))
         == plain_advice.recommend(all_runs, wanted, current)
+
+      header = recommend_from(all_runs, "{options} --define T")
+      expect (header.stdout, header.exit_code)
+        == plain_advice.define("T", result.stdout, result.exit_code)
+
+      warnings = result.stdout.lines().filter(line => line.contains("too noisy"))
+      error: Str = if result.exit_code == 4 { no_advice } else { result.stderr }
+      expect header.stderr == warnings.map(line => "karatsuba: {line}\n").join("") + error
     }
   })
 }
@@ -904,6 +912,10 @@ test "neither the order of the runs nor their repeats change the advice" (seed: 
 
     write_file("together", saved.encode(mixed))
     expect run_command("recommend together together{options}") == result
+
+    header = run_command("recommend together{options} --define T")
+    expect (header.stdout, header.exit_code)
+      == plain_advice.define("T", result.stdout, result.exit_code)
   })
 }
 

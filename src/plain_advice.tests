@@ -119,6 +119,14 @@ pub fn recommend(given: [Run], wanted: List<Int>?, current: Int?) -> (Text, Int)
   (output, exit_code)
 }
 
+// The output and the exit code with `--define`, given those without it.
+pub fn define(name: Str, output: Str, exit_code: Int) -> (Text, Int) {
+  if exit_code is 2 | 4 { return ("", exit_code) }
+  sentence = output.lines().first_where(line => line.cut(' ').0 is "Use" | "Keep" | "Change")
+  last_word = sentence?.words().last() else panic("a threshold was advised")
+  ("#define {name} {last_word.trim_suffix(".")}\n", 0)
+}
+
 fn next_step(listed: [Int], advised: Int, largest: Int) -> Text {
   below = listed.filter(other => other < advised).last() else 1
   above = listed.filter(other => other > advised).first() else largest + 1

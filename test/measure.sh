@@ -21,6 +21,9 @@ expect_line out '^Recursion is reliably faster from 2048 limbs\.$'
 "$PROGRAM" recommend all > out
 expect_line out '^Use threshold 32\.$'
 
+"$PROGRAM" recommend all --define KARATSUBA_THRESHOLD > threshold.h
+echo '#define KARATSUBA_THRESHOLD 32' | diff - threshold.h
+
 "$PROGRAM" compare run1 all > out
 expect_line out '^2048 limbs, threshold 32 .* not clear'
 expect_line out '^Current, 6 runs: Recursion is reliably faster from 2048 limbs\.$'

@@ -41,12 +41,12 @@ expected += [
     "To look for a better one, measure with --thresholds 36..44.",
 ]
 
-result = subprocess.run(
-    [os.environ["PROGRAM"], "recommend", "large.json", "--sizes", f"1..{2**46}", "--current", "500"],
-    capture_output=True,
-    text=True,
-    timeout=60,
-)
+command = [os.environ["PROGRAM"], "recommend", "large.json"]
+command += ["--sizes", f"1..{2**46}", "--current", "500"]
+result = subprocess.run(command, capture_output=True, text=True, timeout=60)
 assert result.returncode == 5, (result.returncode, result.stderr)
 lines = result.stdout.splitlines()
 assert lines == expected, [pair for pair in zip(lines, expected) if pair[0] != pair[1]]
+
+header = subprocess.run(command + ["--define", "T"], capture_output=True, text=True, timeout=60)
+assert (header.returncode, header.stdout, header.stderr) == (0, "#define T 40\n", ""), header
