@@ -213,6 +213,12 @@ fn current_threshold(written: Str, judged: [Candidate]) -> Int {
 }
 
 fn print_definition(name: MacroName, sizes: [SizeSummary], chosen: Advice) {
+  // It prints the one line, unless there's no advice or the write fails.
+  claim (fails :no_advice(_)) == (chosen is :nothing)
+  claim if succeeds {
+    chosen.advised() is some(threshold) and io.printed() == "#define {name} {threshold}\n".bytes
+  }
+
   // Noisy sizes still have to be flagged, but not in the header.
   warning = report.noise_warning(sizes, chosen.named())
   if not warning.is_empty() { io.print_error("karatsuba: {warning.trim_end()}") }
@@ -221,23 +227,47 @@ fn print_definition(name: MacroName, sizes: [SizeSummary], chosen: Advice) {
   print(recommend.definition(name, threshold))
 }
 
+spec fn is_sound(sizes: [SizeSummary], given: Advice) -> Bool {
+  threshold = given.advised() else return true
+  margin = if given is :keep(_) { 1.03 } else { 1.01 }
+  candidates.is_safe(sizes, threshold)
+    and advice.is_within(candidates.judge_all(sizes), threshold, margin)
+}
+
 // Returns the exit code.
 fn run_recommend(reports: [cli.File], options: Recommend) -> u8 {
   // What's printed advises only a threshold that's safe, and is within 1%, or 3% if it's kept.
-  claim before print(printed) { last recommend.text returned made and printed == made }
+  claim before print(printed) {
+    if options.define is some(name) {
+      last advice.advise returned given
+        and given.advised() is some(threshold)
+        and printed == "#define {name} {threshold}\n"
+    } else {
+      last recommend.text returned made and printed == made
+    }
+  }
+
   claim before recommend.text(shown, _, _) {
     last summary.summarize returned found and identical(shown, found)
   }
 
   claim before recommend.text(shown, _, given) {
-    if given.advised() is some(threshold) {
-      margin = if given is :keep(_) { 1.03 } else { 1.01 }
-      candidates.is_safe(shown, threshold)
-        and advice.is_within(candidates.judge_all(shown), threshold, margin)
-    }
+    last advice.advise returned made and given == made and is_sound(shown, given)
+  }
+
+  claim before print_definition(_, shown, given) {
+    last summary.summarize returned found and identical(shown, found) and is_sound(shown, given)
   }
 
   claim if fails :bad_input(_) { print never called }
+
+  // With --define, the line is all that's printed, and the exit code is 0 once it is.
+  claim if succeeds and options.define is some(name) {
+    result == 0
+      and last advice.advise returned given
+      and given.advised() is some(threshold)
+      and io.printed() == "#define {name} {threshold}\n".bytes
+  }
 
   var all_runs = load_runs(reports).map(run => run.without_negative_zeros())
   if options.sizes is some(wanted) { all_runs = only_sizes(all_runs, wanted) }

@@ -9,6 +9,11 @@ pub type MacroName = Text
     "must be ASCII letters, digits and underscores, and not begin with a digit"
 
 fn is_identifier(name: Str) -> Bool {
+  claim result
+    == (name.size > 0
+      and name[0] is not '0'..='9'
+      and every byte in name.bytes { byte is 'A'..='Z' | 'a'..='z' | '0'..='9' | '_' })
+
   name.get(0) is some(first)
     and not first.is_digit()
     and name.bytes.all(byte => byte.is_letter() or byte.is_digit() or byte == '_')
