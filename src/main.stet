@@ -260,6 +260,7 @@ fn run_recommend(reports: [cli.File], options: Recommend) -> u8 {
   }
 
   claim if fails :bad_input(_) { print never called }
+  claim if fails and not fails :write_failed(_) { io.printed() == [] }
 
   // With --define, the line is all that's printed, and the exit code is 0 once it is.
   claim if succeeds and options.define is some(name) {
