@@ -70,3 +70,48 @@ Each of these looks deliberate, but could hurt a user.
 - **`verify`:** 250 drawn files against Python, on one to four cores, with comments, leading zeros,
   long lines and bad lines. Also a million limbs by 0 to 100, five million decimal digits, typing a
   line at a time, and its own output as input.
+
+## 2027-01-07, at 844fc5e
+
+No new bug. The code hasn't changed since the review above, so its bug and questions still stand.
+
+### For the owner to decide
+
+Each of these follows the rules as written, or common practice, but could hurt a user.
+
+5. **Should `--define` say when better thresholds were ruled out just for being untimed?** After
+   `measure --save a.json` and `measure -s 128,256 -t 48,64 --save b.json`, the command
+   `recommend a.json --define T` wrote `#define T 16`. With b.json as well it wrote `#define T 48`,
+   with exit code 0 and nothing on standard error. Every other threshold was `not timed`, which only
+   the text shows. In a.json, 48 has an average of 1.07, and 16 has 1.30.
+6. **Should a repeated `--sizes` be refused, or add up?** Only the last one counts, with no warning.
+   After `measure -s 8,48,64 -t 8,48 --save r.json`, the command
+   `recommend r.json -s 8 -s 48,64 --define T` wrote `#define T 8` for three reports of four. With
+   `-s 8,48,64`, the advice was 48 each time, since 8 is slower at 8 limbs. `measure` too keeps just
+   its last `--sizes` or `--save`.
+7. **Should README.md say to measure on an idle machine?** With more busy processes than cores, and
+   rounds of 4 ms (`--time 400ms` or `--rounds 25`), every second method's ratio was often out by a
+   factor of three. Threshold 8 at 9 limbs is 0.89 when idle. In one of 241 runs of
+   `measure -s 8,9,10,12 -t 4,8 --rounds 25` it was 3.28, the answer was `reliably faster from 9
+   limbs`, and `--define` wrote 8 and exited with 0. There was a warning about noise, but it says to
+   try more time, and on a shared core `--time 400ms` did worse than the default. False wins kept to
+   about the stated 1 in 25 (7 of 180), and merging the 241 runs gave the idle verdicts.
+8. **Should `--save /dev/stdout` be refused?** `measure --save /dev/stdout > r.json` exits with 0,
+   but r.json has the table after the JSON, so `show` refuses it. Its first line alone does load.
+
+### What was tried
+
+- **`measure`:** some 450 real runs on a busy machine, with and without a pinned core, and a pause
+  of three seconds at four points of a run, which changed no verdict. Sizes and ranges of 2^46 exit
+  with 102.
+- **`compare`:** 500 drawn pairs of builds with a known change, 1 to 30 runs each, and different
+  sizes and thresholds from run to run. Every change was clear just where both had six runs of it.
+  A case that only one build has is shown as new or missing.
+- **Wide reports:** six runs of 127 sizes by 127 thresholds took under 2 seconds to show, recommend
+  from or compare.
+- **Report files:** eight merges saving to one file while it was being read, saving over an input by
+  a hard link, a byte-order mark, extra fields, and names that aren't UTF-8.
+- **`--define`:** odd spellings of `--current`, and a full or closed standard error.
+- **`verify`:** 150 drawn inputs against Python, piped in pieces of 1 to 100,000 bytes, with long
+  and short lines mixed, CR LF, a byte-order mark and bad lines. Also a bad line on a pipe that
+  stays open, UTF-16, and appending the output to the input.
