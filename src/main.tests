@@ -697,6 +697,27 @@ test "recommend refuses sizes that are malformed, or that no report has" with sc
   })
 }
 
+// Threshold 8 is slower at 8 limbs, and the best at 48 and 64.
+fn slow_start() -> Run {
+  steady_run(1, [8, 48], [(8, [1250.0, 1000.0]), (48, [625.0, 800.0]), (64, [625.0, 800.0])])
+}
+
+test "a size that no report has is refused, even beside sizes that one has" with scenarios {
+  without_8 = Run { seed: 1, rows: slow_start().rows[1..] }
+  with_tool(() => {
+    expect recommend_from([without_8], " --sizes 8,48,64{each(" --define T", "")}")
+      == refusal("--sizes names 8, which no report has")
+  })
+}
+
+test "a range needs only one measured size" with scenarios {
+  lines = "t=8: slower at 8 limbs\nt=48: 1.16 on average, 1.25 at worst"
+  findings = ["Use threshold 48.", "To look for a better one, measure with --thresholds 9..64."]
+  with_tool(() => {
+    expect recommend_from([slow_start()], " --sizes 1..10,40..100") == recommended(lines, findings)
+  })
+}
+
 test "exactly 1% behind the best is within 1%" with scenarios {
   fast = F64(100 * each(2..=9))
   times: List<F64> = [fast, fast + fast / 100.0, fast + fast / 100.0 + 0.001]
