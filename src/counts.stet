@@ -41,6 +41,15 @@ pub fn Counts.has(self, count: Count) -> Bool {
   @spans.any(span => span.first <= count <= span.last and (count - span.first) % span.step == 0)
 }
 
+// Whether each part between commas names one of these.
+pub spec fn Counts.are_covered_by(self, measured: [Count]) -> Bool {
+  every span in @spans {
+    any count in measured {
+      span.first <= count <= span.last and (count - span.first) % span.step == 0
+    }
+  }
+}
+
 fn Span.list(self) -> List<Count> {
   List.filled_by((@last - @first) / @step + 1, i => Count(@first + i * @step))
 }

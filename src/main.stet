@@ -259,6 +259,13 @@ fn run_recommend(reports: [cli.File], options: Recommend) -> u8 {
     last summary.summarize returned found and identical(shown, found) and is_sound(shown, given)
   }
 
+  // No part of --sizes is ignored: each names a size at which the thresholds were judged.
+  claim before print(_) {
+    if options.sizes is some(wanted) {
+      last summary.summarize returned found and wanted.are_covered_by(found.map(size => size.limbs))
+    }
+  }
+
   claim if fails :bad_input(_) { print never called }
   claim if fails and not fails :write_failed(_) { io.printed() == [] }
 

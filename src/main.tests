@@ -7,7 +7,7 @@ import random
 import sim
 import ./made_up { repeating, row }
 import ./plain
-import ./plain_advice
+import ./plain_advice { Part }
 import ./samples { any_word }
 
 const numbers = "# a comment\n6 7\r\n\n  0xFFFFFFFFFFFFFFFF\t18446744073709551615 # full\n0 0x12"
@@ -884,6 +884,25 @@ fn drawn_runs(edit rng: random.Rng, oddities: [List<F64>]) -> List<Run> {
   List.filled_by(1 + rng.below(3), _ => drawn_run(edit rng, thresholds, oddities))
 }
 
+// Mostly one of the sizes that are drawn. The rest are spelled in longer ways, and often miss them.
+fn drawn_part(edit rng: random.Rng) -> Part {
+  limbs = Int(drawn_sizes[rng.below(drawn_sizes.size)])
+  (first, step, count) = (1 + rng.below(12), 1 + rng.below(3), 1 + rng.below(4))
+  last = first + (count - 1) * step
+  match rng.below(8) {
+    0 => Part { written: "00{first}", sizes: [first] }
+    1 => Part {
+      written: "{first}..{last}:{step}",
+      sizes: List.filled_by(count, i => first + i * step),
+    }
+    2 => Part {
+      written: "{first}..{last}",
+      sizes: List.filled_by(last - first + 1, i => first + i),
+    }
+    else => Part { written: "{limbs}", sizes: [limbs] }
+  }
+}
+
 // Saves each run as a report of its own, and recommends from them all.
 fn recommend_from(all_runs: [Run], options: Str) -> CommandResult {
   for at, timed in all_runs { write_file("run{at}", saved.encode([timed])) }
@@ -891,22 +910,27 @@ fn recommend_from(all_runs: [Run], options: Str) -> CommandResult {
 }
 
 test "recommend agrees with the plain version" with scenarios {
-  var rng = random.new(each(0..20))
+  var rng = random.new(each(0..30))
   oddities: List<List<F64>> = [[1003.0], [1249.0], [1249.0], [631.0, 1601.0], [0.0]]
   with_tool(() => {
     for _ in 0..25 {
       all_runs = drawn_runs(edit rng, oddities)
-      some_sizes: List<Int> =
-        drawn_sizes.filter_map(limbs => if rng.below(3) > 0 { Int(limbs) } else { none })
-      wanted: List<Int>? = if rng.below(3) == 0 { some_sizes + [7] } else { none }
+      part_count = if rng.below(2) == 0 { 1 + rng.below(5) } else { 0 }
+      wanted = List.filled_by(part_count, _ => drawn_part(edit rng))
       current: Int? = if rng.below(2) == 0 { drawn_thresholds[rng.below(7)] } else { none }
 
       var options = ""
-      if wanted is some(sizes) { options.add(" -s {sizes.map(limbs => "{limbs}").join(",")}") }
+      if part_count > 0 {
+        options.add(" -s {wanted.map(part => part.written).join(",")}")
+      }
+
       if current is some(used) { options.add(" --current {used}") }
       result = recommend_from(all_runs, options)
       expect (result.stdout, Int(result.exit_code))
         == plain_advice.recommend(all_runs, wanted, current)
+      if plain_advice.first_unmeasured(all_runs, wanted) is some(part) {
+        expect result == refusal("--sizes names {part.written}, which no report has")
+      }
 
       header = recommend_from(all_runs, "{options} --define T")
       expect (header.stdout, header.exit_code)

@@ -67,11 +67,23 @@ fn within(columns: [Column], percent: F64) -> List<Int> {
     .map(own => own.threshold)
 }
 
-// The output and the exit code. Each method of a row has to have equally many rounds.
-pub fn recommend(given: [Run], wanted: List<Int>?, current: Int?) -> (Text, Int) {
+// What's between two commas of `--sizes`, and the sizes that it names.
+pub data Part { written: Text, sizes: List<Int> }
+
+pub fn first_unmeasured(given: [Run], wanted: [Part]) -> Part? {
+  rows = given.flat_map(run => run.rows)
+  wanted.first_where(part => not rows.any(row => part.sizes.has(row.limbs)))
+}
+
+// The output and the exit code. Each method of a row has to have equally many rounds. `wanted` is
+// empty without `--sizes`.
+pub fn recommend(given: [Run], wanted: [Part], current: Int?) -> (Text, Int) {
+  if first_unmeasured(given, wanted) is not none { return ("", 2) }
+
   var all_runs = List<Run>()
   for run in given {
-    rows = run.rows.filter(row => wanted?.has(row.limbs) else true)
+    rows =
+      run.rows.filter(row => wanted.is_empty() or wanted.any(part => part.sizes.has(row.limbs)))
     all_runs.push_unique(Run { seed: run.seed, rows })
   }
 
@@ -80,7 +92,6 @@ pub fn recommend(given: [Run], wanted: List<Int>?, current: Int?) -> (Text, Int)
   listed =
     Set.of(rows.flat_map(row => row.hybrids.map(each => Int(each.threshold)))).keys().sorted()
   columns = listed.map(threshold => column(all_runs, sizes, threshold))
-  if wanted is not none and sizes.is_empty() { return ("", 2) }
   if current is some(used) {
     at = listed.find(used) else return ("", 2)
     if (columns[at].problem else "").starts_with("not timed") { return ("", 2) }
