@@ -20,7 +20,8 @@
 10. A threshold is never called faster at a size where some runs found it slower, unless more runs
     found it faster.
 11. I'm never advised to use or keep a threshold that's slower than schoolbook, or untimed, at a
-    size that matters and where it splits, or that isn't reliably faster.
+    measured size that matters and where it splits, or that isn't reliably faster. Each part of
+    `--sizes` has to name a measured size, and a range covers only its measured sizes.
 12. The best average is at most 1% above an advised threshold's, or 3% if it's kept.
 13. The order of the reports, and repeats of a run, never change what `recommend` prints.
 14. The header gets the same threshold that the same command advises without `--define`.

@@ -3,13 +3,13 @@
 // Scratch space has up to four limbs for each of an operand's, and a list holds at most 2^48.
 pub type Count = Int where 1 <= it <= 1 << 46
 
-data Span { first: Count, last: Count, step: Count } where first <= last
+data Span { first: Count, last: Count, step: Count, written: Text } where first <= last
 
 // Written as counts and ranges between commas, as in 4,8..12,16..64:8.
 pub type Counts { spans: List<Span> }
 
 pub Counts is Shown {
-  fn text(self) -> Text { @spans.map(span => span.text()).join(",") }
+  fn text(self) -> Text { @spans.map(span => span.written).join(",") }
 }
 
 pub Counts is FromText {
@@ -25,7 +25,7 @@ pub Counts is FromText {
 pub fn Counts.range(first: Count, last: Count, step: Count) -> Counts {
   require first <= last
 
-  Counts { spans: [Span { first, last, step }] }
+  Counts { spans: [Span { first, last, step, written: "{first}..{last}:{step}" }] }
 }
 
 // Each count once, in ascending order.
@@ -37,8 +37,13 @@ pub fn Counts.list(self) -> List<Count> {
 }
 
 // This doesn't list the counts, so a range may be as wide as you like.
-pub fn Counts.has(self, count: Count) -> Bool {
-  @spans.any(span => span.first <= count <= span.last and (count - span.first) % span.step == 0)
+pub fn Counts.has(self, count: Count) -> Bool { @spans.any(span => span.has(count)) }
+
+// The first part between commas that names none of these, as it was written.
+pub fn Counts.first_uncovered(self, measured: [Count]) -> Text? {
+  claim (result is none) == @are_covered_by(measured)
+
+  @spans.first_where(span => not measured.any(count => span.has(count)))?.written
 }
 
 // Whether each part between commas names one of these.
@@ -54,18 +59,18 @@ fn Span.list(self) -> List<Count> {
   List.filled_by((@last - @first) / @step + 1, i => Count(@first + i * @step))
 }
 
-fn Span.text(self) -> Text {
-  if @first == @last { return "{@first}" }
-  if @step == 1 { "{@first}..{@last}" } else { "{@first}..{@last}:{@step}" }
+fn Span.has(self, count: Count) -> Bool {
+  @first <= count <= @last and (count - @first) % @step == 0
 }
 
 fn parse_span(text: Str) -> Span? {
   (first_text, rest) = text.cut_text("..")
   first = try parse_count(first_text)
-  (last_text, step_text) = (rest else return Span { first, last: first, step: 1 }).cut(':')
+  range = rest else return Span { first, last: first, step: 1, written: text }
+  (last_text, step_text) = range.cut(':')
   last = try parse_count(last_text)
   step = try parse_count(step_text else "1")
-  if first <= last { Span { first, last, step } } else { none }
+  if first <= last { Span { first, last, step, written: text } } else { none }
 }
 
 fn parse_count(text: Str) -> Count? { Count.of(try text.parse_digits(10)) }

@@ -191,13 +191,11 @@ fn run_merge(reports: [cli.File], options: Merge) {
   save_and_print(load_runs(reports), options.save?.path(), reports)
 }
 
-fn only_sizes(all_runs: [Run], sizes: Counts) -> List<Run> {
-  narrowed = all_runs.map(run => run.only(sizes))
-  if narrowed.all(run => run.rows.is_empty()) {
-    fail Failure.bad_input("--sizes names none of the sizes in the reports")
+// The advice could be wrong at a size that matters but wasn't measured.
+fn check_measured(wanted: Counts, sizes: [SizeSummary]) {
+  if wanted.first_uncovered(sizes.map(size => size.limbs)) is some(part) {
+    fail Failure.bad_input("--sizes names {part}, which no report has")
   }
-
-  narrowed
 }
 
 // Without its timings, there's no telling whether the threshold in use should change.
@@ -278,10 +276,12 @@ fn run_recommend(reports: [cli.File], options: Recommend) -> u8 {
   }
 
   var all_runs = load_runs(reports).map(run => run.without_negative_zeros())
-  if options.sizes is some(wanted) { all_runs = only_sizes(all_runs, wanted) }
+  if options.sizes is some(wanted) { all_runs = all_runs.map(run => run.only(wanted)) }
 
   // Runs that differed only at other sizes are now the same run.
   sizes = summary.summarize(saved.distinct_runs(all_runs))
+  if options.sizes is some(wanted) { check_measured(wanted, sizes) }
+
   judged = candidates.judge_all(sizes)
   current = options.current.map(written => current_threshold(written, judged))
   chosen = advice.advise(judged, current)

@@ -690,7 +690,7 @@ test "a run and a copy with fewer sizes count once at the sizes that they share"
 test "recommend refuses sizes that are malformed, or that no report has" with scenarios {
   with_candidates(() => {
     expect run_command("recommend wide -s 9..15,49..99")
-      == refusal("--sizes names none of the sizes in the reports")
+      == refusal("--sizes names 9..15, which no report has")
     result = run_command("recommend wide --sizes {each("0", "9..3", "x")}")
     expect result.exit_code == 2 and result.stdout == ""
     expect result.stderr.starts_with("karatsuba: --sizes")
