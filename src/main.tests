@@ -768,6 +768,7 @@ test "recommend refuses a bad report" with scenarios {
 }
 
 const no_advice = "karatsuba: no threshold can be recommended\n"
+const untimed_at_40 = "karatsuba: t=8: not timed at 40 limbs\n"
 
 test "--define prints only the threshold to use, to keep or to change to" with scenarios {
   (arguments, line) = each(
@@ -792,9 +793,31 @@ test "--define warns of noise on standard error, with or without advice" with sc
   warning = "karatsuba: {noise_at_24}\n"
   with_candidates(() => {
     expect run_command("recommend first second --define T")
-      == CommandResult { stdout: "#define T 16\n", stderr: warning }
+      == CommandResult { stdout: "#define T 16\n", stderr: "{untimed_at_40}{warning}" }
     expect run_command("recommend long short --define T")
       == CommandResult { exit_code: 4, stderr: "{warning}{no_advice}" }
+  })
+}
+
+test "--define says that a better threshold was ruled out for not being timed" with scenarios {
+  small =
+    steady_run(1, [16, 48], [(16, [800.0, 1000.0]), (48, [625.0, 800.0]), (64, [625.0, 800.0])])
+  large = steady_run(2, [48], [(128, [625.0])])
+  untimed = "karatsuba: t=16: not timed at 128 limbs\n"
+  with_tool(() => {
+    expect recommend_from([small], " --define T") == CommandResult { stdout: "#define T 16\n" }
+    expect recommend_from([small, large], " --define T")
+      == CommandResult { stdout: "#define T 48\n", stderr: untimed }
+  })
+}
+
+test "--define names an untimed threshold before the warning and a failed write" with scenarios {
+  with_candidates(() => {
+    process = start_command("recommend first second --define T")
+    process.close_output()
+    expect process.wait_for_exit(1m) == 3
+    expect process.stderr()
+      .starts_with("{untimed_at_40}karatsuba: {noise_at_24}\nkaratsuba: the output is incomplete")
   })
 }
 
