@@ -959,7 +959,8 @@ test "recommend agrees with the plain version" with scenarios {
       expect (header.stdout, header.exit_code)
         == plain_advice.define("T", result.stdout, result.exit_code)
 
-      warnings = result.stdout.lines().filter(line => line.contains("too noisy"))
+      warnings = result.stdout.lines()
+        .filter(line => line.contains("not timed") or line.contains("too noisy"))
       error: Str = if result.exit_code == 4 { no_advice } else { result.stderr }
       expect header.stderr == warnings.map(line => "karatsuba: {line}\n").join("") + error
     }
