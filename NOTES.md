@@ -1,9 +1,7 @@
 # Notes
 
 ## Open questions
-- Should `--define` be silent about noise? Standard output has no room for the warning, but rule 5
-  says that a noisy size is flagged. So today the warning goes to standard error, before any error
-  message, and doesn't change the exit code.
+None.
 
 ## Rules that must always hold
 1. A product is exact. No carry is lost, and none overflows a limb.

@@ -210,16 +210,14 @@ fn current_threshold(written: Str, judged: [Candidate]) -> Int {
   current.threshold
 }
 
-fn print_definition(name: MacroName, sizes: [SizeSummary], chosen: Advice) {
+fn print_definition(name: MacroName, sizes: [SizeSummary], judged: [Candidate], chosen: Advice) {
   // It prints the one line, unless there's no advice or the write fails.
   claim (fails :no_advice(_)) == (chosen is :nothing)
   claim if succeeds {
     chosen.advised() is some(threshold) and io.printed() == "#define {name} {threshold}\n".bytes
   }
 
-  // Noisy sizes still have to be flagged, but not in the header.
-  warning = report.noise_warning(sizes, chosen.named())
-  if not warning.is_empty() { io.print_error("karatsuba: {warning.trim_end()}") }
+  for line in recommend.warnings(sizes, judged, chosen) { io.print_error("karatsuba: {line}") }
 
   threshold = chosen.advised() else fail Failure.no_advice("no threshold can be recommended")
   print(recommend.definition(name, threshold))
@@ -253,7 +251,7 @@ fn run_recommend(reports: [cli.File], options: Recommend) -> u8 {
     last advice.advise returned made and given == made and is_sound(shown, given)
   }
 
-  claim before print_definition(_, shown, given) {
+  claim before print_definition(_, shown, _, given) {
     last summary.summarize returned found and identical(shown, found) and is_sound(shown, given)
   }
 
@@ -286,7 +284,7 @@ fn run_recommend(reports: [cli.File], options: Recommend) -> u8 {
   current = options.current.map(written => current_threshold(written, judged))
   chosen = advice.advise(judged, current)
   if options.define is some(name) {
-    print_definition(name, sizes, chosen)
+    print_definition(name, sizes, judged, chosen)
     return 0  // Even after a change, since the header now has the new threshold.
   }
 

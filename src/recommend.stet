@@ -22,8 +22,16 @@ fn is_identifier(name: Str) -> Bool {
 // The line for a C header.
 pub fn definition(name: MacroName, threshold: Int) -> Text { "#define {name} {threshold}\n" }
 
+// What the text would have warned of, which the header has no room for.
+pub fn warnings(sizes: [SizeSummary], judged: [Candidate], chosen: Advice) -> List<Text> {
+  var lines = judged.filter(candidate => candidate.standing is :not_timed(_)).map(line_for)
+  noise = report.noise_warning(sizes, chosen.named())
+  if not noise.is_empty() { lines.push(noise.trim_end()) }
+  lines
+}
+
 pub fn text(sizes: [SizeSummary], judged: [Candidate], chosen: Advice) -> Text {
-  lines = judged.map(candidate => "t={candidate.threshold}: {describe(candidate.standing)}\n")
+  lines = judged.map(candidate => "{line_for(candidate)}\n")
   warning = report.noise_warning(sizes, chosen.named())
   "{lines.join("")}\n{sentence(chosen)}\n{next_step(sizes, judged, chosen)}{warning}"
 }
@@ -42,6 +50,10 @@ fn next_step(sizes: [SizeSummary], judged: [Candidate], chosen: Advice) -> Text 
   listed = judged.map(candidate => candidate.threshold)
   (first, last) = advice.next_range(listed, advised, sizes[sizes.size - 1].limbs) else return ""
   "To look for a better one, measure with --thresholds {first}..{last}.\n"
+}
+
+fn line_for(candidate: Candidate) -> Text {
+  "t={candidate.threshold}: {describe(candidate.standing)}"
 }
 
 fn describe(standing: Standing) -> Text {
