@@ -56,6 +56,7 @@ None.
 - A ratio below 1 doesn't by itself rule a threshold out. It takes a pooled `slower`.
 - With no thresholds in the reports, none can be recommended.
 - `--help` with `--define` is a bad option, since the help would end up in the header.
+- Otherwise `--help` ends the command line, so an option that's repeated after it isn't refused.
 - Averages are compared to 12 digits, so that rounding can't decide a tie. Exactly 1% is within 1%,
   and exactly 1 isn't above 1.
 - A line of `verify`'s input ends with LF or CR LF. A lone CR is a space, and doesn't end a comment.

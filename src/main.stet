@@ -369,7 +369,7 @@ fn has_define_option() -> Bool {
 }
 
 fn main() -> u8 {
-  command = cli.read<Command>("karatsuba", prints_help: false) catch e {
+  command = cli.read<Command>("karatsuba", reject_repeats: true, prints_help: false) catch e {
     // The help would end up in the header.
     if e.reason is :help and has_define_option() {
       return report_error(2, "--help can't be used with --define")
