@@ -624,6 +624,48 @@ test "a disputed loss rules a threshold out, even the current one" with scenario
   })
 }
 
+// Against 100 ns, threshold 16 takes `ns` at 16 limbs, and both thresholds win at 32 and 64.
+fn run_with_16_at(ns: F64, seed: Int, rounds: Size = 6) -> Run {
+  wins: List<(counts.Count, List<F64>)> = [(16, [80.0]), (32, [80.0])]
+  rows = [
+    row(16, [(16, [ns]), (32, [100.0])], rounds),
+    row(32, wins, rounds),
+    row(64, wins, rounds),
+  ]
+  Run { seed, rows }
+}
+
+const noise_at_16 = "The timings were too noisy to tell at 16 limbs. Try more time or more rounds."
+
+test "a threshold that most runs found slower is ruled out, however long the other" with scenarios {
+  all_runs =
+    [run_with_16_at(80.0, 1, rounds: 100)] + [2, 3, 4].map(seed => run_with_16_at(125.0, seed))
+  lines = "t=16: slower at 16 limbs\nt=32: 1.16 on average, 1.25 at worst"
+  findings = [
+    "Change threshold 16 to 32.",
+    "To look for a better one, measure with --thresholds 17..64.",
+    noise_at_16,
+  ]
+  with_tool(() => {
+    expect recommend_from(all_runs, " --current 16")
+      == CommandResult { ..recommended(lines, findings), exit_code: 5 }
+    expect recommend_from(all_runs, " --define T").stdout == "#define T 32\n"
+  })
+}
+
+test "half of the runs isn't most, and a repeated run counts once" with scenarios {
+  (long, short) = (run_with_16_at(80.0, 1, rounds: 100), run_with_16_at(125.0, 2))
+  lines = "t=16: 1.25 on average, 1.25 at worst\nt=32: 1.16 on average, 1.25 at worst"
+  findings = [
+    "Use threshold 16.",
+    "To look for a better one, measure with --thresholds 2..31.",
+    noise_at_16,
+  ]
+  with_tool(() => {
+    expect recommend_from([long, short, short], "") == recommended(lines, findings)
+  })
+}
+
 test "a threshold that one size lacks isn't advised" with scenarios {
   findings = [
     "Use threshold 16.",
