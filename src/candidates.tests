@@ -11,14 +11,18 @@ table Pace  | pattern: List<F64> {
   too_short | [0.0]
 }
 
-// How a threshold stands, given its paces at 8, 16, 24 and so on limbs, where it was timed.
-fn standing(threshold: Count, paces: [Pace?]) -> Standing {
+// `paces` are the threshold's at 8, 16, 24 and so on limbs, where it was timed.
+fn paced_run(seed: Int, threshold: Count, paces: [Pace?], rounds: Size) -> Run {
   rows = List.filled_by(paces.size, at => match paces[at] {
-    some(pace) => row(8 * at + 8, [(threshold, pace.pattern)])
-    none => row(8 * at + 8, [])
+    some(pace) => row(8 * at + 8, [(threshold, pace.pattern)], rounds)
+    none => row(8 * at + 8, [], rounds)
   })
 
-  judge(summary.summarize([Run { seed: 0, rows }]), threshold)
+  Run { seed, rows }
+}
+
+fn standing(threshold: Count, paces: [Pace?]) -> Standing {
+  judge(summary.summarize([paced_run(0, threshold, paces, 20)]), threshold)
 }
 
 test standing {
@@ -30,6 +34,27 @@ test standing {
   16, [:win, :win]                   => :not_reliably_faster
   8, [:win, :win, :tie]              => :not_reliably_faster
   8, [:win, :noise, :noise, :win]    => :not_reliably_faster
+}
+
+// How threshold 8 stands, given its paces at 8, 16 and so on limbs in one long run and short ones.
+fn standing_over_runs(long: [Pace?], short: [List<Pace?>]) -> Standing {
+  all_runs = [paced_run(0, 8, long, 100)]
+    + List.filled_by(short.size, at => paced_run(at + 1, 8, short[at], 6))
+  judge(summary.summarize(all_runs), 8)
+}
+
+test standing_over_runs {
+  [:win], [[:loss], [:loss]]                    => :slower(8)
+  [:tie], [[:loss], [:loss]]                    => :slower(8)
+  [:noise], [[:loss], [:loss]]                  => :slower(8)
+  [:win], [[:loss]]                             => :not_reliably_faster
+  [:win], [[:loss], [:loss], [:tie]]            => :not_reliably_faster
+  [:win], [[:loss], [:loss], [:noise]]          => :not_reliably_faster
+  [:win], [[:loss], [:loss], [:too_short]]      => :not_reliably_faster
+  [:win], [[:loss], [:loss], [none], []]        => :slower(8)
+  [:win, :loss], [[:loss, :win], [:loss, :win]] => :slower(8)
+  [:loss, :win], [[:win, :loss], [:win, :loss]] => :slower(8)
+  [:win, none], [[:loss], [:loss]]              => :not_timed(16)
 }
 
 test "where a threshold doesn't split, its ratio counts as 1 and its verdict not at all" {

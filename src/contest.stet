@@ -98,6 +98,11 @@ pub fn overall_score(each_run: Contests) -> Score {
   if is_disputed { Score { ..score, outcome: :noisy, disputed: score.outcome } } else { score }
 }
 
+pub spec fn are_mostly_losses(each_run: [Contest]) -> Bool {
+  alone = each_run.map(contest => contest.score().outcome)
+  2 * alone.count(outcome => outcome == :slower) > each_run.size
+}
+
 fn pooled(each_run: Contests) -> Contest {
   claim result.rounds() == each_run.flat_map(contest => contest.rounds())
 

@@ -11,6 +11,7 @@ import ./compare
 import ./contest
 import ./counts { Counts }
 import ./measure
+import ./method { Method }
 import ./natural { Disagreement }
 import ./output { Output }
 import ./recommend { MacroName }
@@ -253,6 +254,17 @@ fn run_recommend(reports: [cli.File], options: Recommend) -> u8 {
 
   claim before print_definition(_, shown, _, given) {
     last summary.summarize returned found and identical(shown, found) and is_sound(shown, given)
+  }
+
+  // However long the others were, most runs never found that threshold slower where it splits.
+  claim before print(_) {
+    last summary.summarize(counted) returned found
+      and last advice.advise returned given
+      and every size in found {
+        if given.advised() is some(threshold) and Method.hybrid(threshold).splits(size.limbs) {
+          not summary.most_runs_lost(counted, size.limbs, :hybrid(threshold))
+        }
+      }
   }
 
   // No part of --sizes is ignored: each names a size at which the thresholds were judged.

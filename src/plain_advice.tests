@@ -4,7 +4,7 @@ import ./contest { Contest, Outcome }
 import ./runs { Run, Times }
 
 // One cell of the table.
-data Cell { limbs: Int, ratio: F64?, pooled: Outcome, verdict: Outcome }
+data Cell { limbs: Int, ratio: F64?, is_slower: Bool, verdict: Outcome }
 
 data Column { threshold: Int, cells: List<Cell>, problem: Text?, average: F64, worst: F64 }
 
@@ -31,7 +31,8 @@ fn cell(all_runs: [Run], limbs: Int, threshold: Int) -> Cell? {
   is_disputed = (score.outcome == :faster and losses >= max(wins, 1))
     or (score.outcome == :slower and wins >= max(losses, 1))
   verdict: Outcome = if is_disputed { :noisy } else { score.outcome }
-  Cell { limbs, ratio: score.speedup, pooled: score.outcome, verdict }
+  is_slower = score.outcome == :slower or losses > alone.size - losses
+  Cell { limbs, ratio: score.speedup, is_slower, verdict }
 }
 
 fn has_answer(cells: [Cell]) -> Bool {
@@ -51,7 +52,7 @@ fn column(all_runs: [Run], sizes: [Int], threshold: Int) -> Column {
   average = product.pow(1.0 / F64(sizes.size))
 
   untimed = split.filter(limbs => cell(all_runs, limbs, threshold)?.ratio is none)
-  lost = cells.filter(each => each.pooled == :slower)
+  lost = cells.filter(each => each.is_slower)
   var problems = List<Text>()
   if split.is_empty() { problems.push("not tried") }
   for limbs in untimed { problems.push("not timed at {limbs} limbs") }

@@ -194,6 +194,11 @@ spec fn runs_support_win(each_run: [Contest]) -> Bool {
     or alone.count(outcome => outcome == :faster) > alone.count(outcome => outcome == :slower)
 }
 
+// Whether over half of the runs that timed a method at a size, each judged alone, found it slower.
+pub spec fn most_runs_lost(all_runs: [Run], limbs: Count, method: Method) -> Bool {
+  contest.are_mostly_losses(met(all_runs, limbs, method))
+}
+
 // Each threshold that was timed at any size, in ascending order.
 pub fn thresholds_of(sizes: [SizeSummary]) -> List<Int> {
   claim every threshold: Int {
