@@ -24,6 +24,8 @@ None.
 13. The order of the reports, and repeats of a run, never change what `recommend` prints.
 14. The header gets the same threshold that the same command advises without `--define`.
 15. With `--define`, standard output never holds anything but that one line.
+16. I'm never advised to use or keep a threshold that most runs found slower at a measured size that
+    matters and where it splits.
 
 ## Other rules
 - Sizes and thresholds are sorted, and each is used once. They're from 1 to 2^46, above which no
@@ -53,7 +55,10 @@ None.
   ruled out. One that's ruled out for another reason is to be changed.
 - `recommend` lists thresholds 1 and 2 separately, and each counts as another threshold to measure.
 - `recommend` reads a time of `-0.0`, which `measure` never writes, as 0.
-- A ratio below 1 doesn't by itself rule a threshold out. It takes a pooled `slower`.
+- A ratio below 1 doesn't by itself rule a threshold out. It takes a `slower`, from the pooled
+  rounds or from most of the runs.
+- A run that alone is even or too noisy, even with `?`, is still one of those that timed a threshold.
+  So two losses, a win and such a run are exactly half.
 - With no thresholds in the reports, none can be recommended.
 - `--help` with `--define` is a bad option, since the help would end up in the header.
 - Otherwise `--help` ends the command line, so an option that's repeated after it isn't refused.

@@ -77,7 +77,8 @@ pub spec fn is_safe(sizes: [SizeSummary], threshold: Int) -> Bool {
     not hybrid.splits(size.limbs)
       or (size.scores.get(hybrid) is some(score)
         and score.speedup is not none
-        and score.pooled_outcome() != :slower)
+        and score.pooled_outcome() != :slower
+        and not score.most_runs_lost)
   }
 
   own_verdicts = sizes.map(size => size.verdict(threshold))
@@ -91,7 +92,8 @@ fn is_untimed(size: SizeSummary, threshold: Int) -> Bool {
 }
 
 fn is_loss(size: SizeSummary, threshold: Int) -> Bool {
-  size.split_score(threshold) is some(score) and score.pooled_outcome() == :slower
+  size.split_score(threshold) is some(score)
+    and (score.pooled_outcome() == :slower or score.most_runs_lost)
 }
 
 fn verdicts(sizes: [SizeSummary], threshold: Int) -> List<Outcome?> {

@@ -28,7 +28,13 @@ pub type Outcome = faster | slower | even | noisy
 
 // `speedup` is how many times as fast the rival was, unless the calls were too short to time.
 // `disputed` is the win or loss that the pooled rounds showed, if the runs' dispute made it noise.
-pub data Score { outcome: Outcome, speedup: F64?, disputed: Outcome? = none }
+// `most_runs_lost` is whether over half of the runs, each judged alone, found the rival slower.
+pub data Score {
+  outcome: Outcome,
+  speedup: F64?,
+  disputed: Outcome? = none,
+  most_runs_lost: Bool = false,
+}
 
 // What the rounds showed together, whether or not the runs dispute it.
 pub fn Score.pooled_outcome(self) -> Outcome { @disputed else @outcome }
@@ -82,13 +88,19 @@ pub fn overall_score(each_run: Contests) -> Score {
   claim (result.outcome == :slower) == (together == :slower and (won == 0 or lost > won))
   claim (result.outcome == :even) == (together == :even)
   claim result.pooled_outcome() == together
+  claim result.most_runs_lost == are_mostly_losses(each_run)
 
-  score = pooled(each_run).score()
-  if each_run.size == 1 { return score }  // This saves judging the same rounds again.
+  var score = pooled(each_run).score()
+
+  // This saves judging the same rounds again.
+  if each_run.size == 1 {
+    return Score { ..score, most_runs_lost: score.outcome == :slower }
+  }
 
   outcomes = each_run.map(contest => contest.score().outcome)
   wins = outcomes.count(outcome => outcome == :faster)
   losses = outcomes.count(outcome => outcome == :slower)
+  score.most_runs_lost = 2 * losses > each_run.size
   is_disputed = match score.outcome {
     :faster => losses >= 1 and losses >= wins
     :slower => wins >= 1 and wins >= losses

@@ -260,9 +260,10 @@ fn run_recommend(reports: [cli.File], options: Recommend) -> u8 {
   claim before print(_) {
     last summary.summarize(counted) returned found
       and last advice.advise returned given
-      and every size in found {
-        if given.advised() is some(threshold) and Method.hybrid(threshold).splits(size.limbs) {
-          not summary.most_runs_lost(counted, size.limbs, :hybrid(threshold))
+      and if given.advised() is some(threshold) {
+        every size in found {
+          not Method.hybrid(threshold).splits(size.limbs)
+            or not summary.most_runs_lost(counted, size.limbs, :hybrid(threshold))
         }
       }
   }

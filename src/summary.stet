@@ -42,6 +42,15 @@ pub fn summarize(all_runs: [Run]) -> List<SizeSummary> {
     }
   }
 
+  // Nor does a long run hide that most of them found it slower.
+  claim every size in result {
+    every method: Method {
+      if size.scores.get(method) is some(score) {
+        score.most_runs_lost == most_runs_lost(all_runs, size.limbs, method)
+      }
+    }
+  }
+
   pools_of(all_runs).map((limbs, pool) => pool.summary(limbs)).sorted_by(size => size.limbs)
 }
 
@@ -146,6 +155,10 @@ fn Pool.summary(self, limbs: Count) -> SizeSummary {
 
   claim every method, score in result.scores {
     score.outcome != :faster or runs_support_win(@held(method))
+  }
+
+  claim every method, score in result.scores {
+    score.most_runs_lost == contest.are_mostly_losses(@held(method))
   }
 
   scores = Map.of_pairs(@contests.map((method, each_run) => (method, overall_score(each_run))))

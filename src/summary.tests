@@ -64,9 +64,9 @@ test "a threshold from a run on a busy machine is compared with that run's schoo
   }
 
   size = summarize([run_of([row(16, [(8, [200.0])])]), run_of([busy])])[0]
-  expect size.scores[:hybrid(8)] == Score { outcome: :slower, speedup: 0.5 }
+  expect size.scores[:hybrid(8)] == Score { outcome: :slower, speedup: 0.5, most_runs_lost: true }
   expect size.scores[:hybrid(16)] == Score { outcome: :faster, speedup: 2.0 }
-  expect size.scores[:karatsuba] == Score { outcome: :slower, speedup: 0.25 }
+  expect size.scores[:karatsuba] == Score { outcome: :slower, speedup: 0.25, most_runs_lost: true }
 }
 
 test "pooled rounds are too short to tell if they are for any run's clock" {
@@ -109,9 +109,9 @@ fn planned_run(seed: Int, plan: Plan) -> Run {
 // The score that README.md describes, from the times that one threshold had in each run.
 fn plain_score(each_run: [Times]) -> Score {
   all_rounds = Times { rounds_ns: each_run.flat_map(times => times.rounds_ns), overhead_ns: 1.0 }
-  together = score_alone(all_rounds)
   wins = each_run.count(times => score_alone(times).outcome == :faster)
   losses = each_run.count(times => score_alone(times).outcome == :slower)
+  together = Score { ..score_alone(all_rounds), most_runs_lost: losses > each_run.size - losses }
   is_disputed = (together.outcome == :faster and losses >= 1 and losses >= wins)
     or (together.outcome == :slower and wins >= 1 and wins >= losses)
   if not is_disputed { return together }
