@@ -792,6 +792,67 @@ test "the order doesn't matter for two copies of a run that write zero different
   })
 }
 
+// A time for `write_respelled` to replace, since a Run can't hold all that a file can.
+const placeholder = 12345.5
+
+fn write_respelled(name: Str, all_runs: [Run], spelling: Str) {
+  write_file(name, saved.encode(all_runs).replace("{placeholder}", spelling))
+}
+
+fn is_refusal_of(name: Str, result: CommandResult) -> Bool {
+  result.exit_code == 2
+    and result.stdout == ""
+    and result.stderr.starts_with("karatsuba: {name} isn't a saved report")
+}
+
+test "every command refuses a report with an infinite time, in either order" with scenarios {
+  command = each(
+    "recommend p.json q.json --define T",
+    "recommend q.json p.json --define T",
+    "merge q.json p.json --save new",
+    "show p.json",
+    "compare p.json q.json",
+    "compare q.json p.json",
+  )
+
+  p = [32, 64].map(limbs => runs.Row {
+    ..row(
+      counts.Count(limbs),
+      [(16, [placeholder] + List.filled(7, 60.0)), (32, [94.0])],
+      rounds: 8,
+    ),
+    schoolbook: repeating([placeholder] + List.filled(7, 100.0), 8),
+  })
+
+  q = [32, 64].map(limbs => row(counts.Count(limbs), [(16, [90.0]), (32, [94.0])], rounds: 8))
+  with_tool(() => {
+    write_respelled("p.json", [Run { seed: 1, rows: p }], `"Infinity"`)
+    write_file("q.json", saved.encode([Run { seed: 2, rows: q }]))
+    expect is_refusal_of("p.json", run_command(command))
+    expect read_file("new") is none
+  })
+}
+
+test "merge reads -0.0 as 0, whichever copy of a run comes first" with scenarios {
+  var timed = paced_run(1, [(16, :win), (24, :win)])
+  for edit sized in timed.rows {
+    sized.hybrids[0].times = repeating([placeholder, placeholder, 800.0, 800.0, 800.0, 800.0], 6)
+  }
+
+  rows = [
+    "   16     1000 ns       0.50  1.25   faster",
+    "   24     1000 ns       0.50  1.25   faster",
+  ]
+  findings = [
+    "Recursion is reliably faster from 16 limbs. It wasn't tried on fewer, so it may pay sooner.",
+  ]
+  with_tool(() => {
+    write_respelled("plus", [timed], "0.0")
+    write_respelled("minus", [timed], "-0.0")
+    expect run_command("merge {each("minus plus", "plus minus")}") == paced_report(rows, findings)
+  })
+}
+
 test "a report with no thresholds gets no advice" with scenarios {
   rows: List<runs.Row> = each([], [row(8, [])])
   with_tool(() => {
