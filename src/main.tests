@@ -1139,6 +1139,80 @@ test "neither the order of the runs nor their repeats change the advice" (seed: 
   })
 }
 
+const extreme_times: List<F64> = [0.0, 5e-324, 1.7e308, placeholder]
+
+// Mostly `usual`, and otherwise extreme. That's often in the first round, as it is for the others.
+fn drawn_times(edit rng: random.Rng, usual: F64) -> runs.Times {
+  var times = repeating([usual], 6 + rng.below(4))
+  for round in [0, rng.below(6)] {
+    if rng.below(2) == 0 {
+      times.rounds_ns[round] = extreme_times[rng.below(extreme_times.size)]
+    }
+  }
+
+  if rng.below(20) == 0 {
+    times.overhead_ns = extreme_times[rng.below(extreme_times.size)]
+  }
+
+  times
+}
+
+fn drawn_extreme_run(edit rng: random.Rng, seed: Int) -> Run {
+  limb_counts: List<counts.Count> = [8, 16]
+  rows = limb_counts.map(limbs => runs.Row {
+    limbs,
+    schoolbook: drawn_times(edit rng, 100.0),
+    karatsuba: drawn_times(edit rng, 400.0),
+    hybrids: List.filled_by(2, at => runs.Hybrid {
+      threshold: counts.Count(4 + 4 * at),
+      times: drawn_times(edit rng, [60.0, 90.0, 94.0, 125.0][rng.below(4)]),
+    }),
+  })
+
+  Run { seed, rows }
+}
+
+test "whatever a time is, its report is refused, or is read alike in any order" with scenarios {
+  // Each spelling comes with the time that it's to be read as, if any.
+  (spelling, meaning) = each(
+    ("0", some("0")),
+    ("-0.0", some("0")),
+    ("-1e-999", some("0")),
+    ("1e308", some("1e308")),
+    (`"Infinity"`, none),
+    (`"-Infinity"`, none),
+    (`"NaN"`, none),
+    ("1e999", none),
+  )
+
+  var rng = random.new(each(0..4))
+  with_tool(() => {
+    for _ in 0..10 {
+      (own, other) = (drawn_extreme_run(edit rng, 1), drawn_extreme_run(edit rng, 2))
+      is_refused = meaning is none and saved.encode([own]).contains("{placeholder}")
+      write_respelled("odd", [own], spelling)
+      write_respelled("plain", [own], meaning else "0")
+      write_respelled("other", [other], "0")
+
+      for (command, plainly) in [
+        ("show odd", "show plain"),
+        ("compare odd other", "compare plain other"),
+        ("merge odd other plain", "merge other plain"),
+        ("merge plain odd other", "merge other plain"),
+        ("recommend odd other plain", "recommend other plain"),
+        ("recommend plain odd other", "recommend other plain"),
+      ] {
+        result = run_command(command)
+        if is_refused {
+          expect is_refusal_of("odd", result)
+        } else {
+          expect result == run_command(plainly) and result.stderr == ""
+        }
+      }
+    }
+  })
+}
+
 test "extreme timings in a report don't crash the tool" with scenarios {
   (x, y) = (each(0.0, 5e-324, 1.7e308), each(0.0, 5e-324, 1.7e308))
   times = runs.Times { ..repeating([x, y, y]), overhead_ns: 0.0 }

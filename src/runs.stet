@@ -25,6 +25,21 @@ pub spec fn are_distinct(all_runs: [Run]) -> Bool {
   every later in 0..all_runs.size { not all_runs[..later].has(all_runs[later]) }
 }
 
+// Whether every time and overhead is finite, and none is -0.0.
+pub spec fn Run.has_ordinary_times(self) -> Bool {
+  every row in @rows {
+    row.schoolbook.are_ordinary()
+      and row.karatsuba.are_ordinary()
+      and every hybrid in row.hybrids { hybrid.times.are_ordinary() }
+  }
+}
+
+spec fn Times.are_ordinary(self) -> Bool {
+  is_ordinary(@overhead_ns) and every ns in @rounds_ns { is_ordinary(ns) }
+}
+
+spec fn is_ordinary(ns: F64) -> Bool { ns.is_finite() and not identical(ns, -0.0) }
+
 // The run as if it had timed no other sizes.
 pub fn Run.only(self, sizes: Counts) -> Run {
   claim result.seed == @seed, identical(result.rows, @rows.filter(row => sizes.has(row.limbs)))

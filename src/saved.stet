@@ -13,7 +13,14 @@ pub fn encode(all_runs: [Run]) -> Text {
   "{json.encode(SavedReport { runs: all_runs })}\n"
 }
 
-pub fn decode(contents: [u8]) -> List<Run> { json.decode<SavedReport>(contents).runs }
+pub fn decode(contents: [u8]) -> List<Run> {
+  // Any other time could make the order of the reports matter.
+  claim if succeeds {
+    every run in result { run.has_ordinary_times() }
+  }
+
+  json.decode<SavedReport>(contents).runs
+}
 
 // Drops the repeats of a run that's in several reports, which would pass for more evidence.
 pub fn distinct_runs(all_runs: [Run]) -> List<Run> {

@@ -28,6 +28,21 @@ test "a report that no run could have made is refused" {
   expect decode(damaged) fails json.Error { .. }
 }
 
+test "any time or overhead is refused if it's infinite, and read as 0 if it's -0.0" {
+  var timed = row(8, [(4, [90.0]), (6, [70.0])])
+  edit times = match each(0..4) {
+    0 => timed.schoolbook
+    1 => timed.karatsuba
+    2 => timed.hybrids[0].times
+    else => timed.hybrids[1].times
+  }
+
+  if each(true, false) { times.overhead_ns = 0.5 } else { times.rounds_ns[each(0, 19)] = 0.5 }
+  text = encode([Run { seed: 1, rows: [row(4, []), timed] }])
+  expect decode(text.replace("0.5", `"Infinity"`)) fails json.Error { .. }
+  expect encode(decode(text.replace("0.5", "-0.0"))) == text.replace("0.5", "0")
+}
+
 test "runs with the same seed are different runs if their timings differ" {
   first = Run { seed: 1, rows: [row(8, [(4, [90.0])])] }
   second = Run { seed: 1, rows: [row(8, [(4, [91.0])])] }
