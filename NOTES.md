@@ -21,7 +21,8 @@ None.
     measured size that matters and where it splits, or that isn't reliably faster. Each part of
     `--sizes` has to name a measured size, and a range covers only its measured sizes.
 12. The best average is at most 1% above an advised threshold's, or 3% if it's kept.
-13. The order of the reports, and repeats of a run, never change what `recommend` prints.
+13. The order of the reports, and repeats of a run, never change a size's verdict or what
+    `recommend` prints.
 14. The header gets the same threshold that the same command advises without `--define`.
 15. With `--define`, standard output never holds anything but that one line.
 16. I'm never advised to use or keep a threshold that most runs found slower at a measured size that
@@ -54,7 +55,6 @@ None.
 - `recommend` refuses a `--current` that isn't listed or is `not timed`, even if every threshold is
   ruled out. One that's ruled out for another reason is to be changed.
 - `recommend` lists thresholds 1 and 2 separately, and each counts as another threshold to measure.
-- `recommend` reads a time of `-0.0`, which `measure` never writes, as 0.
 - A ratio below 1 doesn't by itself rule a threshold out. It takes a `slower`, from the pooled
   rounds or from most of the runs.
 - A run that alone is even or too noisy, even with `?`, is still one of those that timed a threshold.

@@ -286,7 +286,7 @@ fn run_recommend(reports: [cli.File], options: Recommend) -> u8 {
       and io.printed() == "#define {name} {threshold}\n".bytes
   }
 
-  var all_runs = load_runs(reports).map(run => run.without_negative_zeros())
+  var all_runs = load_runs(reports)
   if options.sizes is some(wanted) { all_runs = all_runs.map(run => run.only(wanted)) }
 
   // Runs that differed only at other sizes are now the same run.

@@ -40,6 +40,18 @@ spec fn Times.are_ordinary(self) -> Bool {
 
 spec fn is_ordinary(ns: F64) -> Bool { ns.is_finite() and not identical(ns, -0.0) }
 
+pub fn Run.is_finite(self) -> Bool {
+  @rows.all(row => {
+    row.schoolbook.is_finite()
+      and row.karatsuba.is_finite()
+      and row.hybrids.all(hybrid => hybrid.times.is_finite())
+  })
+}
+
+fn Times.is_finite(self) -> Bool {
+  @overhead_ns.is_finite() and @rounds_ns.all(ns => ns.is_finite())
+}
+
 // The run as if it had timed no other sizes.
 pub fn Run.only(self, sizes: Counts) -> Run {
   claim result.seed == @seed, identical(result.rows, @rows.filter(row => sizes.has(row.limbs)))
@@ -50,9 +62,13 @@ pub fn Run.only(self, sizes: Counts) -> Run {
 // A time of -0.0 equals 0.0, but turns its round's ratio negative. Without this, it would matter
 // which of two equal runs was kept.
 pub fn Run.without_negative_zeros(self) -> Run {
+  claim result == self
+  claim if @is_finite() { result.has_ordinary_times() }
+
   rows = @rows.map(row => Row {
-    ..row,
+    limbs: row.limbs,
     schoolbook: row.schoolbook.unsigned(),
+    karatsuba: row.karatsuba.unsigned(),
     hybrids: row.hybrids.map(hybrid => Hybrid { ..hybrid, times: hybrid.times.unsigned() }),
   })
 
@@ -60,7 +76,10 @@ pub fn Run.without_negative_zeros(self) -> Run {
 }
 
 fn Times.unsigned(self) -> Times {
-  Times { rounds_ns: @rounds_ns.map(ns => Nanoseconds(ns.abs())), overhead_ns: @overhead_ns }
+  claim result == self
+  claim if @is_finite() { result.are_ordinary() }
+
+  Times { rounds_ns: @rounds_ns.map(ns => Nanoseconds(ns.abs())), overhead_ns: @overhead_ns.abs() }
 }
 
 pub fn Times.to_case(self, name: Str = "") -> timing.Case {

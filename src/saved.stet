@@ -6,8 +6,15 @@ pub data SavedReport { runs: List<Run> } where runs.size >= 1, "needs a run"
 
 pub SavedReport is Json { is_saved = true }
 
+// Two infinite times have no ratio, so their round can't be put in order among the others.
+pub type InfiniteTime {}
+
+pub InfiniteTime is Shown {
+  fn text(self) -> LogLine { "a time or an overhead is infinite" }
+}
+
 pub fn encode(all_runs: [Run]) -> Text {
-  require all_runs.size >= 1
+  require all_runs.size >= 1, all_runs.all(run => run.is_finite())
   claim decode(result) == all_runs
 
   "{json.encode(SavedReport { runs: all_runs })}\n"
@@ -19,7 +26,9 @@ pub fn decode(contents: [u8]) -> List<Run> {
     every run in result { run.has_ordinary_times() }
   }
 
-  json.decode<SavedReport>(contents).runs
+  all_runs = json.decode<SavedReport>(contents).runs
+  if not all_runs.all(run => run.is_finite()) { fail InfiniteTime {} }
+  all_runs.map(run => run.without_negative_zeros())
 }
 
 // Drops the repeats of a run that's in several reports, which would pass for more evidence.
