@@ -1,7 +1,9 @@
 # Notes
 
 ## Open questions
-None.
+- For "more than half of the runs that timed it", does a run count if its calls were too short for
+  the clock? Today it does, like any run that's too noisy. So two losses, a win and such a run are
+  exactly half, and don't rule the threshold out.
 
 ## Rules that must always hold
 1. A product is exact. No carry is lost, and none overflows a limb.
@@ -56,9 +58,7 @@ None.
   ruled out. One that's ruled out for another reason is to be changed.
 - `recommend` lists thresholds 1 and 2 separately, and each counts as another threshold to measure.
 - A ratio below 1 doesn't by itself rule a threshold out. It takes a `slower`, from the pooled
-  rounds or from most of the runs.
-- A run that alone is even or too noisy, even with `?`, is still one of those that timed a threshold.
-  So two losses, a win and such a run are exactly half.
+  rounds or from most of the runs. Runs that were even or too noisy count toward the total.
 - With no thresholds in the reports, none can be recommended.
 - `--help` with `--define` is a bad option, since the help would end up in the header.
 - Otherwise `--help` ends the command line, so an option that's repeated after it isn't refused.
