@@ -1,28 +1,13 @@
-import ./made_up { row }
+import ./made_up { Pace, paced_run, row }
 import ./runs { Run }
 
-// Against schoolbook's 100 ns. `scattered` is too noisy, with a ratio of 0.64.
-table Pace  | pattern: List<F64> {
-  win       | [80.0]
-  tie       | [100.0]
-  loss      | [125.0]
-  noise     | [50.0, 150.0]
-  scattered | [50.0, 156.25, 156.25, 156.25, 50.0]
-  too_short | [0.0]
-}
-
-// `paces` are the threshold's at 8, 16, 24 and so on limbs, where it was timed.
-fn paced_run(seed: Int, threshold: Count, paces: [Pace?], rounds: Size) -> Run {
-  rows = List.filled_by(paces.size, at => match paces[at] {
-    some(pace) => row(8 * at + 8, [(threshold, pace.pattern)], rounds)
-    none => row(8 * at + 8, [], rounds)
-  })
-
-  Run { seed, rows }
+// Puts the paces at 8, 16, 24 and so on limbs.
+fn by_eights(paces: [Pace?]) -> List<(Count, Pace?)> {
+  List.filled_by(paces.size, at => (Count(8 * at + 8), paces[at]))
 }
 
 fn standing(threshold: Count, paces: [Pace?]) -> Standing {
-  judge(summary.summarize([paced_run(0, threshold, paces, 20)]), threshold)
+  judge(summary.summarize([paced_run(0, by_eights(paces), 20, threshold)]), threshold)
 }
 
 test standing {
@@ -38,8 +23,8 @@ test standing {
 
 // How threshold 8 stands, given its paces at 8, 16 and so on limbs in one long run and short ones.
 fn standing_over_runs(long: [Pace?], short: [List<Pace?>]) -> Standing {
-  all_runs = [paced_run(0, 8, long, 100)]
-    + List.filled_by(short.size, at => paced_run(at + 1, 8, short[at], 6))
+  all_runs = [paced_run(0, by_eights(long), rounds: 100)]
+    + List.filled_by(short.size, at => paced_run(at + 1, by_eights(short[at])))
   judge(summary.summarize(all_runs), 8)
 }
 
@@ -65,7 +50,7 @@ test "where a threshold doesn't split, its ratio counts as 1 and its verdict not
 }
 
 test "no threshold splits a single limb" {
-  rows = [row(1, [(1, [125.0])]), row(2, [(1, [80.0])]), row(3, [(1, [80.0])])]
+  rows = [row(1, [(1, [1250.0])]), row(2, [(1, [800.0])]), row(3, [(1, [800.0])])]
   expect judge(summary.summarize([Run { seed: 0, rows: rows[..1] }]), 1) == :not_tried
   expect judge(summary.summarize([Run { seed: 0, rows }]), 1) is :viable(_, _)
 }

@@ -3,7 +3,7 @@ import ./made_up { row }
 fn build(run_count: Size, hybrid_ns: F64) -> List<Run> {
   List.filled_by(run_count, seed => Run {
     seed,
-    rows: [row(8, [(8, [200.0])]), row(16, [(8, [hybrid_ns])]), row(24, [(8, [hybrid_ns])])],
+    rows: [row(8, [(8, [2000.0])]), row(16, [(8, [hybrid_ns])]), row(24, [(8, [hybrid_ns])])],
   })
 }
 
@@ -12,8 +12,8 @@ fn line_for(output: Str, name: Str) -> Str {
 }
 
 test "a slower build is shown, along with its crossover" {
-  output = text(build(6, 60.0), build(7, 120.0))
-  expect line_for(output, "16 limbs, threshold 8").ends_with("  2.00x slower, was 60.0 ns")
+  output = text(build(6, 600.0), build(7, 1200.0))
+  expect line_for(output, "16 limbs, threshold 8").ends_with("  2.00x slower, was 600 ns")
   expect line_for(output, "16 limbs, schoolbook").contains("not clear")
   expect output.ends_with("""
 
@@ -25,27 +25,27 @@ test "a slower build is shown, along with its crossover" {
 }
 
 test "too few runs show no change, however many rounds they have" {
-  output = text(build(6, 60.0), build(5, 120.0))
+  output = text(build(6, 600.0), build(5, 1200.0))
   expect line_for(output, "16 limbs, threshold 8").contains("not clear")
   expect output.ends_with("No change can be clear with fewer than 6 runs of each build.\n")
 }
 
 test "what only one build measured is listed" {
-  output = text(build(1, 60.0), [Run { seed: 0, rows: [row(32, [])] }])
+  output = text(build(1, 600.0), [Run { seed: 0, rows: [row(32, [])] }])
   expect line_for(output, "32 limbs, schoolbook").ends_with("new")
   expect output.contains("Missing from the current runs: 16 limbs, threshold 8\n")
 }
 
 test "a build's noisy sizes are flagged beside its crossover" {
-  rows = [row(8, [(8, [50.0, 150.0])]), row(16, [(8, [60.0])]), row(24, [(8, [60.0])])]
-  expect text([Run { seed: 0, rows }], build(1, 60.0)).contains(
+  rows = [row(8, [(8, [500.0, 1500.0])]), row(16, [(8, [600.0])]), row(24, [(8, [600.0])])]
+  expect text([Run { seed: 0, rows }], build(1, 600.0)).contains(
     "Baseline, 1 run: Recursion is reliably faster from 16 limbs.\nThe timings were too noisy to tell at 8 limbs."
   )
 }
 
 test "the runs that one build has beyond the other's number still count" {
-  current = build(6, 50.0) + build(14, 120.0)
-  line = line_for(text(build(6, 60.0), current), "16 limbs, threshold 8")
+  current = build(6, 500.0) + build(14, 1200.0)
+  line = line_for(text(build(6, 600.0), current), "16 limbs, threshold 8")
   expect line.contains("2.00x slower")
 }
 
@@ -64,8 +64,8 @@ test "a change is what most runs show, however many each build has, and in whate
   stray_places: List<u8>,
   gap_places: List<u8>,
 ) {
-  (usual_ns, stray_ns) = each((120.0, 30.0), (30.0, 120.0))
-  var steady = build(steady_count, 60.0), changed = build(changed_count, usual_ns)
+  (usual_ns, stray_ns) = each((1200.0, 300.0), (300.0, 1200.0))
+  var steady = build(steady_count, 600.0), changed = build(changed_count, usual_ns)
 
   // Under a fifth of the runs point the other way, and others didn't time this size.
   strays = stray_places.first_items((changed_count - 1) / 4)
@@ -76,7 +76,7 @@ test "a change is what most runs show, however many each build has, and in whate
   output = if is_current { text(steady, changed) } else { text(changed, steady) }
   line = line_for(output, "16 limbs, threshold 8")
   expect line.contains(
-    if (usual_ns > 60.0) == is_current { "2.00x slower" } else { "2.00x faster" }
+    if (usual_ns > 600.0) == is_current { "2.00x slower" } else { "2.00x faster" }
   )
 
   expect output.contains("count as one") == (steady_count != changed_count + strays.size)

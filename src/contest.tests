@@ -1,59 +1,59 @@
 import ./made_up { repeating }
 
-fn against_100_ns(pattern: [F64], rounds: Size = 20) -> Contest {
-  Contest(repeating([100.0], rounds), repeating(pattern, rounds))
+fn against_1000_ns(pattern: [F64], rounds: Size = 20) -> Contest {
+  Contest(repeating([1000.0], rounds), repeating(pattern, rounds))
 }
 
 fn outcome(pattern: [F64], rounds: Size) -> Outcome {
-  against_100_ns(pattern, rounds).score().outcome
+  against_1000_ns(pattern, rounds).score().outcome
 }
 
 test outcome {
-  [80.0], 20              => :faster
-  [94.0], 20              => :faster
-  [96.0], 20              => :even
-  [100.0], 20             => :even
-  [95.0, 105.0], 20       => :even
-  [106.0], 20             => :slower
-  [50.0, 150.0], 20       => :noisy
-  [50.0, 50.0, 150.0], 12 => :noisy
-  [100.0, 150.0], 20      => :noisy
-  [50.0], min_rounds      => :faster
-  [50.0], min_rounds - 1  => :noisy
-  [100.0], min_rounds     => :even
-  [100.0], min_rounds - 1 => :noisy
+  [800.0], 20                => :faster
+  [940.0], 20                => :faster
+  [960.0], 20                => :even
+  [1000.0], 20               => :even
+  [950.0, 1050.0], 20        => :even
+  [1060.0], 20               => :slower
+  [500.0, 1500.0], 20        => :noisy
+  [500.0, 500.0, 1500.0], 12 => :noisy
+  [1000.0, 1500.0], 20       => :noisy
+  [500.0], min_rounds        => :faster
+  [500.0], min_rounds - 1    => :noisy
+  [1000.0], min_rounds       => :even
+  [1000.0], min_rounds - 1   => :noisy
 }
 
 test "a few interrupted rounds don't hide the answer" {
-  expect outcome([80.0, 80.0, 80.0, 80.0, 80.0, 900.0], 24) == :faster
-  expect outcome([100.0, 100.0, 100.0, 100.0, 100.0, 900.0], 24) == :even
+  expect outcome([800.0, 800.0, 800.0, 800.0, 800.0, 9000.0], 24) == :faster
+  expect outcome([1000.0, 1000.0, 1000.0, 1000.0, 1000.0, 9000.0], 24) == :even
 }
 
 test "a busy moment that slows both methods isn't noise" {
-  contest = Contest(repeating([100.0, 400.0]), repeating([50.0, 200.0]))
+  contest = Contest(repeating([1000.0, 4000.0]), repeating([500.0, 2000.0]))
   expect contest.score() == Score { outcome: :faster, speedup: 2.0 }
 }
 
 test "calls that are too short for the clock prove nothing" {
-  expect against_100_ns([each(0.0, 1.5)]).score() == Score { outcome: :noisy, speedup: none }
+  expect against_1000_ns([each(0.0, 1.5)]).score() == Score { outcome: :noisy, speedup: none }
 }
 
 test "rounds stay paired when a method was stopped early" {
-  var contest = Contest(repeating([100.0], 7), repeating([50.0], 3))
-  contest.pool(Contest(repeating([20.0], 3), repeating([10.0], 9)))
+  var contest = Contest(repeating([1000.0], 7), repeating([500.0], 3))
+  contest.pool(Contest(repeating([200.0], 3), repeating([100.0], 9)))
   expect contest.score() == Score { outcome: :faster, speedup: 2.0 }
 }
 
 test "runs that contradict each other are noise" {
-  var contest = against_100_ns([70.0])
-  contest.pool(against_100_ns([130.0]))
+  var contest = against_1000_ns([700.0])
+  contest.pool(against_1000_ns([1300.0]))
   expect contest.score().outcome == :noisy
 }
 
 test "a disputed loss is noise, but is still known to be a loss" {
-  score = overall_score([against_100_ns([125.0], 60), against_100_ns([80.0], 6)])
+  score = overall_score([against_1000_ns([1250.0], 60), against_1000_ns([800.0], 6)])
   expect score.outcome == :noisy and score.pooled_outcome() == :slower
-  expect overall_score([against_100_ns([125.0, 250.0, 50.0], 6)]).pooled_outcome() == :noisy
+  expect overall_score([against_1000_ns([1250.0, 2500.0, 500.0], 6)]).pooled_outcome() == :noisy
 }
 
 test "a method is only faster if it won most rounds" (schoolbook: Times, rival: Times) {
@@ -92,12 +92,12 @@ fn plain_outcome(speedups: [F64], spare: Int) -> Outcome {
 }
 
 test "the verdict is the one described, for every mix of two speeds" {
-  times = [50.0, 92.0, 97.0, 100.0, 103.0, 108.0, 200.0]
+  times = [500.0, 920.0, 970.0, 1000.0, 1030.0, 1080.0, 2000.0]
   (first, second) = (times[each(0..times.size)], times[each(0..times.size)])
   for rounds in List.filled_by(40, i => i + 1) + [100] {
     for count in 0..=rounds {
       pattern = List.filled_by(rounds, round => if round < count { first } else { second })
-      (found, speedups) = (outcome(pattern, rounds), pattern.map(ns => 100.0 / ns))
+      (found, speedups) = (outcome(pattern, rounds), pattern.map(ns => 1000.0 / ns))
 
       // The library only estimates the chance. From 23 rounds it may want one more win, never
       // fewer.

@@ -5,25 +5,19 @@ import server/scenarios {
 }
 import random
 import sim
-import ./made_up { repeating, row }
+import ./made_up { Pace, paced_run, repeating, row, steady_run }
 import ./plain
 import ./plain_advice { Part }
 import ./samples { any_word }
 
 const numbers = "# a comment\n6 7\r\n\n  0xFFFFFFFFFFFFFFFF\t18446744073709551615 # full\n0 0x12"
 
-// It takes two of these to have enough rounds.
-fn short_run(seed: Int) -> Run {
-  rows = [
-    row(8, [(8, [200.0])], rounds: 3),
-    row(16, [(8, [50.0])], rounds: 3),
-    row(24, [(8, [50.0])], rounds: 3),
-  ]
-  Run { seed, rows }
-}
+// The runs in the reports a and b. It takes both to have enough rounds.
+const run_a = paced_run(1, [(8, :loss), (16, :win), (24, :win)], rounds: 3)
+const run_b = Run { ..run_a, seed: 2 }
 
 fn with_tool(scene: fn()) {
-  (a, b) = (saved.encode([short_run(1)]), saved.encode([short_run(2)]))
+  (a, b) = (saved.encode([run_a]), saved.encode([run_b]))
   scenarios.run(main, autostart: false, files: [("numbers", numbers), ("a", a), ("b", b)], scene)
 }
 
@@ -224,7 +218,7 @@ test "a report is saved even if nobody reads the output" with scenarios {
     process = start_command("merge a b --save both")
     process.close_output()
     expect process.wait_for_exit(1m) == 3
-    expect read_file("both") == saved.encode([short_run(1), short_run(2)])
+    expect read_file("both") == saved.encode([run_a, run_b])
   })
 }
 
@@ -243,7 +237,7 @@ test "merging adds up the evidence, and counts each run once" with scenarios {
     expect run_command("merge a a") == run_command("show a")
     expect run_command("merge a b --save both").stdout.ends_with("faster from 16 limbs.\n")
     expect run_command("merge both b a --save again") == run_command("show both")
-    expect read_file("again") == saved.encode([short_run(1), short_run(2)])
+    expect read_file("again") == saved.encode([run_a, run_b])
   })
 }
 
@@ -254,7 +248,7 @@ test "merge refuses a bad report, and never overwrites an input" with scenarios 
       == refusal("--save names one of the reports to merge")
     result = run_command("merge a numbers --save b")
     expect result.exit_code == 2 and result.stderr.contains("numbers isn't a saved report")
-    expect read_file("b") == saved.encode([short_run(2)])
+    expect read_file("b") == saved.encode([run_b])
   })
 }
 
@@ -267,25 +261,6 @@ test "compare takes the baseline first" with scenarios {
     expect result.stdout.contains("Current, 2 runs: Recursion is reliably faster from 16 limbs.")
     expect run_command("compare a x") == refusal("\"x\": no such file or folder")
   })
-}
-
-// Schoolbook takes 1000 ns, and the hybrid repeats these times.
-table Pace | pattern: List<F64> {
-  win      | [800.0]
-  loss     | [1250.0]
-  tie      | [1000.0]
-  noise    | [625.0, 1600.0]
-}
-
-fn paced_run(seed: Int, sizes: [(counts.Count, Pace)], rounds: Size = 6) -> Run {
-  rows = sizes.map(((limbs, pace)) => runs.Row {
-    limbs,
-    schoolbook: repeating([1000.0], rounds),
-    karatsuba: repeating([2000.0], rounds),
-    hybrids: [runs.Hybrid { threshold: 8, times: repeating(pace.pattern, rounds) }],
-  })
-
-  Run { seed, rows }
 }
 
 // What's printed for paced runs, given the table's rows and the lines below its legend.
@@ -303,7 +278,7 @@ fn paced_report(rows: [Str], findings: [Str]) -> CommandResult {
   CommandResult { stdout }
 }
 
-fn show_paced(sizes: [(counts.Count, Pace)]) -> CommandResult {
+fn show_paced(sizes: [(counts.Count, Pace?)]) -> CommandResult {
   write_file("paced", saved.encode([paced_run(1, sizes)]))
   run_command("show paced")
 }
@@ -341,7 +316,7 @@ test "two wins outweigh a noisy size between them" with scenarios {
 }
 
 test "the answer moves up past as many noisy sizes as wins" with scenarios {
-  sizes: List<(counts.Count, Pace)> = [
+  sizes: List<(counts.Count, Pace?)> = [
     (16, :win),
     (24, :noise),
     (32, :noise),
@@ -459,26 +434,6 @@ test "one run against one disputes a win or a loss, but a tie disputes nothing" 
     write_file("short", saved.encode([short]))
     expect run_command("merge long short") == paced_report(rows, findings)
   })
-}
-
-// Schoolbook takes 1000 ns. Each size comes with a steady time for each of the thresholds.
-fn steady_run(
-  seed: Int,
-  thresholds: [counts.Count],
-  sizes: [(counts.Count, List<F64>)],
-  rounds: Size = 6,
-) -> Run {
-  rows = sizes.map(((limbs, times)) => runs.Row {
-    limbs,
-    schoolbook: repeating([1000.0], rounds),
-    karatsuba: repeating([2000.0], rounds),
-    hybrids: List.filled_by(thresholds.size, at => runs.Hybrid {
-      threshold: thresholds[at],
-      times: repeating([times[at]], rounds),
-    }),
-  })
-
-  Run { seed, rows }
 }
 
 fn with_candidates(scene: fn()) {
@@ -624,22 +579,21 @@ test "a disputed loss rules a threshold out, even the current one" with scenario
   })
 }
 
-// Against 100 ns, threshold 16 takes `ns` at 16 limbs, and both thresholds win at 32 and 64.
-fn run_with_16_at(ns: F64, seed: Int, rounds: Size = 6) -> Run {
-  wins: List<(counts.Count, List<F64>)> = [(16, [80.0]), (32, [80.0])]
-  rows = [
-    row(16, [(16, [ns]), (32, [100.0])], rounds),
-    row(32, wins, rounds),
-    row(64, wins, rounds),
-  ]
-  Run { seed, rows }
-}
+// Thresholds 16 and 32 win at 32 and 64 limbs in both runs, which disagree at 16 limbs.
+const long_win = steady_run(
+  1,
+  [16, 32],
+  [(16, [800.0, 1000.0]), (32, [800.0, 800.0]), (64, [800.0, 800.0])],
+  rounds: 100,
+)
+
+const short_loss =
+  steady_run(2, [16, 32], [(16, [1250.0, 1000.0]), (32, [800.0, 800.0]), (64, [800.0, 800.0])])
 
 const noise_at_16 = "The timings were too noisy to tell at 16 limbs. Try more time or more rounds."
 
 test "a threshold that most runs found slower is ruled out, however long the other" with scenarios {
-  all_runs =
-    [run_with_16_at(80.0, 1, rounds: 100)] + [2, 3, 4].map(seed => run_with_16_at(125.0, seed))
+  all_runs = [long_win] + [2, 3, 4].map(seed => Run { ..short_loss, seed })
   lines = "t=16: slower at 16 limbs\nt=32: 1.16 on average, 1.25 at worst"
   findings = [
     "Change threshold 16 to 32.",
@@ -654,7 +608,6 @@ test "a threshold that most runs found slower is ruled out, however long the oth
 }
 
 test "half of the runs isn't most, and a repeated run counts once" with scenarios {
-  (long, short) = (run_with_16_at(80.0, 1, rounds: 100), run_with_16_at(125.0, 2))
   lines = "t=16: 1.25 on average, 1.25 at worst\nt=32: 1.16 on average, 1.25 at worst"
   findings = [
     "Use threshold 16.",
@@ -662,7 +615,7 @@ test "half of the runs isn't most, and a repeated run counts once" with scenario
     noise_at_16,
   ]
   with_tool(() => {
-    expect recommend_from([long, short, short], "") == recommended(lines, findings)
+    expect recommend_from([long_win, short_loss, short_loss], "") == recommended(lines, findings)
   })
 }
 
@@ -720,9 +673,8 @@ test "a threshold that only other sizes have isn't listed" with scenarios {
 }
 
 test "a run and a copy with fewer sizes count once at the sizes that they share" with scenarios {
-  whole = short_run(1)
   with_tool(() => {
-    write_file("part", saved.encode([Run { ..whole, rows: whole.rows[1..] }]))
+    write_file("part", saved.encode([Run { ..run_a, rows: run_a.rows[1..] }]))
     expect run_command("recommend a part -s 16,24") == run_command("recommend part")
     expect run_command("recommend a part -s 16,24").exit_code == 4
     expect run_command("recommend a b -s 16,24").exit_code == 0
@@ -782,7 +734,7 @@ test "advice that nobody reads is a failed write" with scenarios {
 
 test "the order doesn't matter for two copies of a run that write zero differently" with scenarios {
   copies = [0.0, -0.0].map(zero => {
-    hybrids: List<(counts.Count, List<F64>)> = [(8, [zero, 80.0, 80.0, 80.0, 80.0, 80.0])]
+    hybrids: List<(counts.Count, List<F64>)> = [(8, [zero, 800.0, 800.0, 800.0, 800.0, 800.0])]
     Run { seed: 1, rows: [row(8, hybrids, rounds: 6), row(16, hybrids, rounds: 6)] }
   })
 
@@ -818,13 +770,13 @@ test "every command refuses a report with an infinite time, in either order" wit
   p = [32, 64].map(limbs => runs.Row {
     ..row(
       counts.Count(limbs),
-      [(16, [placeholder] + List.filled(7, 60.0)), (32, [94.0])],
+      [(16, [placeholder] + List.filled(7, 600.0)), (32, [940.0])],
       rounds: 8,
     ),
-    schoolbook: repeating([placeholder] + List.filled(7, 100.0), 8),
+    schoolbook: repeating([placeholder] + List.filled(7, 1000.0), 8),
   })
 
-  q = [32, 64].map(limbs => row(counts.Count(limbs), [(16, [90.0]), (32, [94.0])], rounds: 8))
+  q = [32, 64].map(limbs => row(counts.Count(limbs), [(16, [900.0]), (32, [940.0])], rounds: 8))
   with_tool(() => {
     write_respelled("p.json", [Run { seed: 1, rows: p }], `"Infinity"`)
     write_file("q.json", saved.encode([Run { seed: 2, rows: q }]))
@@ -1039,15 +991,10 @@ fn drawn_run(edit rng: random.Rng, thresholds: [counts.Count], oddities: [List<F
   for limbs in drawn_sizes.filter(_ => rng.below(5) > 0) {
     hybrids = thresholds.filter(_ => rng.below(12) > 0).map(threshold => {
       win: List<F64> = [close_wins[rng.below(close_wins.size)]]
-      pattern = if rng.below(5) > 0 { win } else { oddities[rng.below(oddities.size)] }
-      runs.Hybrid { threshold, times: repeating(pattern, rounds) }
+      (threshold, if rng.below(5) > 0 { win } else { oddities[rng.below(oddities.size)] })
     })
 
-    rows.push(runs.Row {
-      ..row(limbs, [], rounds),
-      schoolbook: repeating([1000.0], rounds),
-      hybrids,
-    })
+    rows.push(row(limbs, hybrids, rounds))
   }
 
   Run { seed: rng.below(2), rows }
@@ -1161,11 +1108,11 @@ fn drawn_extreme_run(edit rng: random.Rng, seed: Int) -> Run {
   limb_counts: List<counts.Count> = [8, 16]
   rows = limb_counts.map(limbs => runs.Row {
     limbs,
-    schoolbook: drawn_times(edit rng, 100.0),
-    karatsuba: drawn_times(edit rng, 400.0),
+    schoolbook: drawn_times(edit rng, 1000.0),
+    karatsuba: drawn_times(edit rng, 2000.0),
     hybrids: List.filled_by(2, at => runs.Hybrid {
       threshold: counts.Count(4 + 4 * at),
-      times: drawn_times(edit rng, [60.0, 90.0, 94.0, 125.0][rng.below(4)]),
+      times: drawn_times(edit rng, [600.0, 900.0, 940.0, 1250.0][rng.below(4)]),
     }),
   })
 
@@ -1227,7 +1174,7 @@ test "extreme timings in a report don't crash the tool" with scenarios {
 
 test "whatever fails, a saved report is the old one or the new one" with scenarios {
   with_tool(() => {
-    write_file("both", saved.encode([short_run(3)]))
+    write_file("both", saved.encode([Run { ..run_a, seed: 3 }]))
     check_all_or_nothing("merge a b --save both", reads: ["show both"])
   })
 }

@@ -5,22 +5,22 @@ fn summary_of(rows: [Row]) -> List<SizeSummary> { summary.summarize([Run { seed:
 
 test "a report has every kind of row" {
   sizes = summary_of([
-    row(4, [(8, [100.0]), (16, [0.0])]),
-    row(8, [(8, [200.0]), (16, [50.0])]),
-    row(12, [(8, [101.0]), (16, [100.0])]),
-    row(16, [(8, [125.0]), (16, [50.0, 200.0])]),
-    row(20, [(8, [125.0]), (16, [80.0])]),
-    row(24, [(16, [50.0])]),
+    row(4, [(8, [1000.0]), (16, [0.0])]),
+    row(8, [(8, [2000.0]), (16, [500.0])]),
+    row(12, [(8, [1010.0]), (16, [1000.0])]),
+    row(16, [(8, [1250.0]), (16, [500.0, 2000.0])]),
+    row(20, [(8, [1250.0]), (16, [800.0])]),
+    row(24, [(16, [500.0])]),
   ])
 
   expected = """
     limbs  schoolbook  Karatsuba    t=8    t=16   recursion
-        4      100 ns       0.25  (1.00)     (?)  not tried
-        8      100 ns       0.25   0.50   (2.00)  slower
-       12      100 ns       0.25   0.99   (1.00)  even
-       16      100 ns       0.25   0.80    1.25   TOO NOISY
-       20      100 ns       0.25   0.80    1.25   faster
-       24      100 ns       0.25      -    2.00   faster
+        4     1000 ns       0.50  (1.00)     (?)  not tried
+        8     1000 ns       0.50   0.50   (2.00)  slower
+       12     1000 ns       0.50   0.99   (1.00)  even
+       16     1000 ns       0.50   0.80    1.25   TOO NOISY
+       20     1000 ns       0.50   0.80    1.25   faster
+       24     1000 ns       0.50      -    2.00   faster
 
     {legend}
 
@@ -32,10 +32,10 @@ test "a report has every kind of row" {
 }
 
 test "the conclusion says when the crossover may be outside what was tried" {
-  rows = [row(16, [(32, [100.0])]), row(32, [(32, [50.0])]), row(48, [(32, [50.0])])]
+  rows = [row(16, [(32, [1000.0])]), row(32, [(32, [500.0])]), row(48, [(32, [500.0])])]
   expect conclusion(summary_of(rows))
     == "Recursion is reliably faster from 32 limbs. It wasn't tried on fewer, so it may pay sooner."
-  expect conclusion(summary_of([row(8, [(8, [200.0])])]))
+  expect conclusion(summary_of([row(8, [(8, [2000.0])])]))
     == "No size was found from which recursion is reliably faster."
 }
 
@@ -64,7 +64,7 @@ fn size_with(limbs: Count, verdict: Outcome?) -> SizeSummary {
     scores[:hybrid(2)] = contest.Score { outcome, speedup: none }
   }
 
-  SizeSummary { limbs, schoolbook_ns: 100.0, scores }
+  SizeSummary { limbs, schoolbook_ns: 1000.0, scores }
 }
 
 test "the conclusion is the one described, for all the verdicts of up to seven sizes" {

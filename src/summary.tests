@@ -1,4 +1,4 @@
-import ./made_up { repeating, row }
+import ./made_up { Pace, repeating, row }
 
 fn run_of(rows: [Row]) -> Run { Run { seed: 0, rows } }
 
@@ -7,16 +7,16 @@ fn recursion_at_16(hybrids: [(Count, List<F64>)]) -> Outcome? {
 }
 
 test "recursion is as good as the best threshold that splits" {
-  expect recursion_at_16([(4, [200.0]), (8, [50.0, 150.0]), (16, [80.0])]) == :faster
-  expect recursion_at_16([(4, [200.0]), (8, [50.0, 150.0]), (16, [100.0])]) == :noisy
-  expect recursion_at_16([(4, [200.0]), (16, [100.0])]) == :even
-  expect recursion_at_16([(4, [200.0])]) == :slower
+  expect recursion_at_16([(4, [2000.0]), (8, [500.0, 1500.0]), (16, [800.0])]) == :faster
+  expect recursion_at_16([(4, [2000.0]), (8, [500.0, 1500.0]), (16, [1000.0])]) == :noisy
+  expect recursion_at_16([(4, [2000.0]), (16, [1000.0])]) == :even
+  expect recursion_at_16([(4, [2000.0])]) == :slower
 }
 
 test "a threshold above the size says nothing about recursion" {
-  expect recursion_at_16([(16, [200.0]), (17, [50.0])]) == :slower
-  expect recursion_at_16([(17, [50.0])]) is none
-  expect summarize([run_of([row(1, [(1, [50.0])])])])[0].recursion() is none
+  expect recursion_at_16([(16, [2000.0]), (17, [500.0])]) == :slower
+  expect recursion_at_16([(17, [500.0])]) is none
+  expect summarize([run_of([row(1, [(1, [500.0])])])])[0].recursion() is none
 }
 
 test crossover {
@@ -44,7 +44,7 @@ test first_unbeaten_win {
 }
 
 test "runs that are too short alone can be clear together" {
-  short = run_of([row(16, [(8, [80.0])], rounds: 3)])
+  short = run_of([row(16, [(8, [800.0])], rounds: 3)])
   expect summarize([short])[0].recursion() == :noisy
   expect summarize([short, short])[0].recursion() == :faster
 }
@@ -58,32 +58,25 @@ test "runs with different sizes are put in order" {
 test "a threshold from a run on a busy machine is compared with that run's schoolbook" {
   busy = Row {
     limbs: 16,
-    schoolbook: repeating([300.0]),
-    karatsuba: repeating([1200.0]),
-    hybrids: [Hybrid { threshold: 16, times: repeating([150.0]) }],
+    schoolbook: repeating([3000.0]),
+    karatsuba: repeating([6000.0]),
+    hybrids: [Hybrid { threshold: 16, times: repeating([1500.0]) }],
   }
 
-  size = summarize([run_of([row(16, [(8, [200.0])])]), run_of([busy])])[0]
-  expect size.scores[:hybrid(8)] == Score { outcome: :slower, speedup: 0.5, most_runs_lost: true }
+  size = summarize([run_of([row(16, [(8, [1250.0])])]), run_of([busy])])[0]
+  expect size.scores[:hybrid(8)] == Score { outcome: :slower, speedup: 0.8, most_runs_lost: true }
   expect size.scores[:hybrid(16)] == Score { outcome: :faster, speedup: 2.0 }
-  expect size.scores[:karatsuba] == Score { outcome: :slower, speedup: 0.25, most_runs_lost: true }
+  expect size.scores[:karatsuba] == Score { outcome: :slower, speedup: 0.5, most_runs_lost: true }
 }
 
 test "pooled rounds are too short to tell if they are for any run's clock" {
   coarse = Row {
-    ..row(16, [(8, [50.0])]),
-    schoolbook: Times { ..repeating([100.0]), overhead_ns: 60.0 },
+    ..row(16, [(8, [500.0])]),
+    schoolbook: Times { ..repeating([1000.0]), overhead_ns: 600.0 },
   }
 
-  both = [run_of([coarse]), run_of([row(16, [(8, [50.0])])])]
+  both = [run_of([coarse]), run_of([row(16, [(8, [500.0])])])]
   expect summarize(each(both, both.reversed()))[0].recursion() == :noisy
-}
-
-table Pace | pattern: List<F64> {
-  win      | [80.0]
-  loss     | [125.0]
-  tie      | [100.0]
-  noise    | [50.0, 150.0]
 }
 
 table Length | rounds: Size {
@@ -119,7 +112,7 @@ fn plain_score(each_run: [Times]) -> Score {
 }
 
 fn score_alone(times: Times) -> Score {
-  Contest(repeating([100.0], times.rounds_ns.size), times).score()
+  Contest(repeating([1000.0], times.rounds_ns.size), times).score()
 }
 
 test "each threshold's score at each size is the one described, for any mix of runs" (
