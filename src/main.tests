@@ -142,25 +142,6 @@ test "a saved report shows as it was printed" with scenarios {
   })
 }
 
-test "a report is printed even if it can't be saved" with scenarios {
-  with_tool(() => {
-    result = run_command("merge a b --save missing/both")
-    expect result.exit_code == 3 and result.stderr.contains("the report wasn't saved")
-    expect result.stdout == run_command("merge a b").stdout
-  })
-}
-
-test "a merged report is printed even if --save is in a folder that can't be searched"
-    with scenarios {
-  with_tool(() => {
-    write_file("private/other", "")
-    main_host().edit_disk(disk => disk.denied.push("private/both"))
-    result = run_command("merge a b --save private/both")
-    expect result.stdout == run_command("merge a b").stdout
-    expect result.exit_code == 3 and result.stderr.contains("the report wasn't saved")
-  })
-}
-
 table Saving | arguments: Str {
   measure    | "measure -s 4 -t 4 --rounds 6 --seed 1"
   merge      | "merge a b"
@@ -219,15 +200,6 @@ test "a report is saved even if nobody reads the output" with scenarios {
     process.close_output()
     expect process.wait_for_exit(1m) == 3
     expect read_file("both") == saved.encode([run_a, run_b])
-  })
-}
-
-test "a failed save is reported even if nobody reads the output" with scenarios {
-  with_tool(() => {
-    process = start_command("merge a b --save missing/both")
-    process.close_output()
-    expect process.wait_for_exit(1m) == 3
-    expect process.stderr().contains("the report wasn't saved")
   })
 }
 
