@@ -1,9 +1,7 @@
 // These tests run the real main on a simulated machine.
-import server/scenarios {
-  CommandResult, check_all_or_nothing, check_concurrent, main_host, read_file, run_command,
-  start_command, write_file,
-}
 import random
+import server/scenarios { CommandResult, read_file, run_command, start_command, write_file }
+import ./commands/saving { Saving }
 import ./made_up { Pace, paced_run, repeating, row, steady_run }
 import ./plain_advice { Part }
 
@@ -11,8 +9,8 @@ pub const numbers =
   "# a comment\n6 7\r\n\n  0xFFFFFFFFFFFFFFFF\t18446744073709551615 # full\n0 0x12"
 
 // The runs in the reports a and b. It takes both to have enough rounds.
-const run_a = paced_run(1, [(8, :loss), (16, :win), (24, :win)], rounds: 3)
-const run_b = Run { ..run_a, seed: 2 }
+pub const run_a = paced_run(1, [(8, :loss), (16, :win), (24, :win)], rounds: 3)
+pub const run_b = Run { ..run_a, seed: 2 }
 
 pub fn with_tool(scene: fn()) {
   (a, b) = (saved.encode([run_a]), saved.encode([run_b]))
@@ -21,95 +19,6 @@ pub fn with_tool(scene: fn()) {
 
 pub fn refusal(message: Str) -> CommandResult {
   CommandResult { exit_code: 2, stderr: "karatsuba: {message}\n" }
-}
-
-test "measure finds no threshold on a clock that stands still" with scenarios {
-  with_tool(() => {
-    result = run_command("measure --sizes 2..6:2 --thresholds 4,6 --rounds 6")
-    expect result.exit_code == 0
-    expect result.stdout.starts_with("limbs  schoolbook  Karatsuba  t=4   t=6   recursion\n")
-    expect result.stdout.contains("No size was found")
-    expect result.stdout.contains("too noisy to tell at 4, 6 limbs")
-  })
-}
-
-test "measure refuses options that make no sense" with scenarios {
-  option = each("--sizes 0", "--sizes 9..3", "--thresholds x", "--rounds 5", "--time 0s")
-  with_tool(() => {
-    result = run_command("measure {option}")
-    expect result.exit_code == 2 and result.stdout == ""
-    expect result.stderr.starts_with("karatsuba: {option.cut(' ').0}")
-  })
-}
-
-test "a saved report shows as it was printed" with scenarios {
-  with_tool(() => {
-    measured = run_command("measure -s 4 -t 4 --rounds 6 --seed 99 --save new")
-    expect measured.exit_code == 0
-    expect run_command("show new") == measured
-    expect saved.decode(read_file("new") else "").map(run => run.seed) == [99]
-  })
-}
-
-table Saving | arguments: Str {
-  measure    | "measure -s 4 -t 4 --rounds 6 --seed 1"
-  merge      | "merge a b"
-}
-
-table Obstacle   | path: Str {
-  missing_folder | "missing/new"
-  under_a_file   | "numbers/new"
-  folder         | "private"
-  denied         | "private/new"
-  full_disk      | "new"
-  failing_disk   | "new"
-}
-
-// Returns a command whose save will fail.
-fn obstructed(saving: Saving, obstacle: Obstacle) -> Text {
-  write_file("private/other", "")
-  main_host().edit_disk(disk => match obstacle {
-    :denied => disk.denied.push(obstacle.path)
-    :full_disk => disk.free_bytes = 0
-    :failing_disk => disk.write_errors_one_in = 1
-    :missing_folder | :under_a_file | :folder => {}
-  })
-
-  "{saving.arguments} --save {obstacle.path}"
-}
-
-test "whatever prevents a save, the user is told, and still gets the report" with scenarios {
-  (saving, obstacle) = (each(Saving.all), each(Obstacle.all))
-  with_tool(() => {
-    result = run_command(obstructed(saving, obstacle))
-    expect result.stdout == run_command(saving.arguments).stdout
-    expect result.exit_code == 3 and result.stderr.contains("the report wasn't saved")
-  })
-}
-
-test "the message names all that was lost, and nothing else" with scenarios {
-  (saving, obstacle) = (each(Saving.all), each(Obstacle.all))
-  (is_save_lost, is_output_lost) = (each(true, false), each(true, false))
-  with_tool(() => {
-    process = start_command(
-      if is_save_lost { obstructed(saving, obstacle) } else { "{saving.arguments} --save new" }
-    )
-
-    if is_output_lost { process.close_output() }
-    expect process.wait_for_exit(1m) == if is_save_lost or is_output_lost { 3 } else { 0 }
-    expect (read_file("new") is none) == is_save_lost
-    expect process.stderr().contains("the report wasn't saved") == is_save_lost
-    expect process.stderr().contains("the output is incomplete") == is_output_lost
-  })
-}
-
-test "a report is saved even if nobody reads the output" with scenarios {
-  with_tool(() => {
-    process = start_command("merge a b --save both")
-    process.close_output()
-    expect process.wait_for_exit(1m) == 3
-    expect read_file("both") == saved.encode([run_a, run_b])
-  })
 }
 
 test "merging adds up the evidence, and counts each run once" with scenarios {
@@ -1051,24 +960,4 @@ test "extreme timings in a report don't crash the tool" with scenarios {
     expect run_command("compare a extreme").exit_code == 0
     expect run_command("recommend extreme").stderr == ""
   })
-}
-
-test "whatever fails, a saved report is the old one or the new one" with scenarios {
-  with_tool(() => {
-    write_file("both", saved.encode([Run { ..run_a, seed: 3 }]))
-    check_all_or_nothing("merge a b --save both", reads: ["show both"])
-  })
-}
-
-table Concurrent | arguments: Str {
-  save_one       | "merge a --save both"
-  save_two       | "merge a b --save both"
-  show           | "show both"
-}
-
-test "two commands at once act as if one ran after the other" (
-  first: Concurrent,
-  second: Concurrent,
-) with scenarios {
-  with_tool(() => check_concurrent(first.arguments, second.arguments))
 }

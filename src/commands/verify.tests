@@ -1,3 +1,4 @@
+// Runs `verify`.
 import sim
 import server/scenarios { CommandResult, becomes_true, run_command, start_command, write_file }
 import ../main { numbers, refusal, with_tool }
