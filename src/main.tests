@@ -2,6 +2,7 @@
 import random
 import server/scenarios { CommandResult, read_file, run_command, start_command, write_file }
 import ./commands/saving { Saving }
+import ./commands/show { paced_report }
 import ./made_up { Pace, paced_run, repeating, row, steady_run }
 import ./plain_advice { Part }
 
@@ -19,211 +20,6 @@ pub fn with_tool(scene: fn()) {
 
 pub fn refusal(message: Str) -> CommandResult {
   CommandResult { exit_code: 2, stderr: "karatsuba: {message}\n" }
-}
-
-test "merging adds up the evidence, and counts each run once" with scenarios {
-  with_tool(() => {
-    expect run_command("show a").stdout.contains("too noisy to tell at 8, 16, 24 limbs")
-    expect run_command("merge a a") == run_command("show a")
-    expect run_command("merge a b --save both").stdout.ends_with("faster from 16 limbs.\n")
-    expect run_command("merge both b a --save again") == run_command("show both")
-    expect read_file("again") == saved.encode([run_a, run_b])
-  })
-}
-
-test "merge refuses a bad report, and never overwrites an input" with scenarios {
-  with_tool(() => {
-    expect run_command("merge a x") == refusal("\"x\": no such file or folder")
-    expect run_command("merge a b --save ./b")
-      == refusal("--save names one of the reports to merge")
-    result = run_command("merge a numbers --save b")
-    expect result.exit_code == 2 and result.stderr.contains("numbers isn't a saved report")
-    expect read_file("b") == saved.encode([run_b])
-  })
-}
-
-test "compare takes the baseline first" with scenarios {
-  with_tool(() => {
-    expect run_command("merge a b --save both").exit_code == 0
-    result = run_command("compare a both")
-    expect result.exit_code == 0
-    expect result.stdout.contains("Baseline, 1 run: No size")
-    expect result.stdout.contains("Current, 2 runs: Recursion is reliably faster from 16 limbs.")
-    expect run_command("compare a x") == refusal("\"x\": no such file or folder")
-  })
-}
-
-// What's printed for paced runs, given the table's rows and the lines below its legend.
-fn paced_report(rows: [Str], findings: [Str]) -> CommandResult {
-  stdout = """
-    limbs  schoolbook  Karatsuba   t=8   recursion
-    {rows.join("\n")}
-
-    Each ratio is how many times as fast as schoolbook a method was. t=N is the hybrid with
-    threshold N, and is in parentheses where the operands are too short for it to recurse.
-
-    {findings.join("\n")}
-
-    """
-  CommandResult { stdout }
-}
-
-fn show_paced(sizes: [(counts.Count, Pace?)]) -> CommandResult {
-  write_file("paced", saved.encode([paced_run(1, sizes)]))
-  run_command("show paced")
-}
-
-test "one win among noisy sizes is no answer" with scenarios {
-  rows = [
-    "   16     1000 ns       0.50  1.25   faster",
-    "   24     1000 ns       0.50  1.11   TOO NOISY",
-    "   32     1000 ns       0.50  1.11   TOO NOISY",
-  ]
-  findings = [
-    "No size was found from which recursion is reliably faster. The win at 16 limbs may be luck, so measure again with more sizes.",
-    "The timings were too noisy to tell at 24, 32 limbs. Try more time or more rounds.",
-  ]
-  with_tool(() => {
-    expect show_paced([(16, :win), (24, :noise), (32, :noise)]) == paced_report(rows, findings)
-  })
-}
-
-test "two wins outweigh a noisy size between them" with scenarios {
-  rows = [
-    "    8     1000 ns       0.50  0.80   slower",
-    "   16     1000 ns       0.50  1.25   faster",
-    "   24     1000 ns       0.50  1.11   TOO NOISY",
-    "   32     1000 ns       0.50  1.25   faster",
-  ]
-  findings = [
-    "Recursion is reliably faster from 16 limbs.",
-    "The timings were too noisy to tell at 24 limbs. Try more time or more rounds.",
-  ]
-  with_tool(() => {
-    expect show_paced([(8, :loss), (16, :win), (24, :noise), (32, :win)])
-      == paced_report(rows, findings)
-  })
-}
-
-test "the answer moves up past as many noisy sizes as wins" with scenarios {
-  sizes: List<(counts.Count, Pace?)> = [
-    (16, :win),
-    (24, :noise),
-    (32, :noise),
-    (40, :noise),
-    (48, :win),
-    (56, :win),
-  ]
-  rows = [
-    "   16     1000 ns       0.50  1.25   faster",
-    "   24     1000 ns       0.50  1.11   TOO NOISY",
-    "   32     1000 ns       0.50  1.11   TOO NOISY",
-    "   40     1000 ns       0.50  1.11   TOO NOISY",
-    "   48     1000 ns       0.50  1.25   faster",
-    "   56     1000 ns       0.50  1.25   faster",
-  ]
-  findings = [
-    "Recursion is reliably faster from 48 limbs.",
-    "The timings were too noisy to tell at 24, 32, 40 limbs. Try more time or more rounds.",
-  ]
-  with_tool(() => { expect show_paced(sizes) == paced_report(rows, findings) })
-}
-
-test "a win below a loss doesn't support the one above it" with scenarios {
-  rows = [
-    "    8     1000 ns       0.50  1.25   faster",
-    "   12     1000 ns       0.50  0.80   slower",
-    "   16     1000 ns       0.50  1.00   even",
-    "   20     1000 ns       0.50  1.25   faster",
-  ]
-  findings = [
-    "No size was found from which recursion is reliably faster. The win at 20 limbs may be luck, so measure again with more sizes.",
-  ]
-  with_tool(() => {
-    expect show_paced([(8, :win), (12, :loss), (16, :tie), (20, :win)])
-      == paced_report(rows, findings)
-  })
-}
-
-test "compare gives no answer for a build with one win" with scenarios {
-  stdout = """
-                            a call     best  spread  runs  since the earlier build
-    16 limbs, schoolbook   1.00 us  1.00 us       -     1  not clear (1.00x faster), was 1.00 us
-    16 limbs, Karatsuba    2.00 us  2.00 us       -     1  not clear (1.00x faster), was 2.00 us
-    16 limbs, threshold 8   800 ns   800 ns       -     1  not clear (1.25x faster), was 1.00 us
-    32 limbs, schoolbook   1.00 us  1.00 us       -     1  not clear (1.00x faster), was 1.00 us
-    32 limbs, Karatsuba    2.00 us  2.00 us       -     1  not clear (1.00x faster), was 2.00 us
-    32 limbs, threshold 8   800 ns   800 ns       -     1  not clear (1.00x faster), was 800 ns
-
-    Baseline, 1 run: No size was found from which recursion is reliably faster. The win at 32 limbs may be luck, so measure again with more sizes.
-    Current, 1 run: Recursion is reliably faster from 16 limbs. It wasn't tried on fewer, so it may pay sooner.
-    No change can be clear with fewer than 6 runs of each build.
-
-    """
-  with_tool(() => {
-    write_file("old", saved.encode([paced_run(1, [(16, :tie), (32, :win)])]))
-    write_file("new", saved.encode([paced_run(2, [(16, :win), (32, :win)])]))
-    expect run_command("compare old new") == CommandResult { stdout }
-  })
-}
-
-test "one long run doesn't outvote three that disagree" with scenarios {
-  long = paced_run(1, [(16, :win), (32, :win)], rounds: 60)
-  short = [2, 3, 4].map(seed => paced_run(seed, [(16, :loss), (32, :loss)]))
-  rows = [
-    "   16     1000 ns       0.50  1.25   TOO NOISY",
-    "   32     1000 ns       0.50  1.25   TOO NOISY",
-  ]
-  findings = [
-    "No size was found from which recursion is reliably faster.",
-    "The timings were too noisy to tell at 16, 32 limbs. Try more time or more rounds.",
-  ]
-  with_tool(() => {
-    write_file("long", saved.encode([long]))
-    write_file("short", saved.encode(short))
-    expect run_command("merge long short --save all") == paced_report(rows, findings)
-    expect run_command("show all") == paced_report(rows, findings)
-    expect run_command("compare long all").stdout
-      .contains("Current, 4 runs: {findings.join("\n")}\n")
-  })
-}
-
-test "a repeated run disagrees once, and a noisy one not at all" with scenarios {
-  won = [1, 2].map(seed => paced_run(seed, [(16, :win), (32, :win)], rounds: 20))
-  lost = paced_run(3, [(16, :loss), (32, :loss)])
-  too_short = paced_run(4, [(16, :loss), (32, :loss)], rounds: 3)
-  rows = [
-    "   16     1000 ns       0.50  1.25   faster",
-    "   32     1000 ns       0.50  1.25   faster",
-  ]
-  findings = [
-    "Recursion is reliably faster from 16 limbs. It wasn't tried on fewer, so it may pay sooner.",
-  ]
-  with_tool(() => {
-    write_file("won", saved.encode(won))
-    write_file("lost", saved.encode([lost, too_short]))
-    expect run_command("merge won lost lost") == paced_report(rows, findings)
-  })
-}
-
-test "one run against one disputes a win or a loss, but a tie disputes nothing" with scenarios {
-  long = paced_run(1, [(8, :loss), (16, :win), (24, :win), (32, :win)], rounds: 60)
-  short = paced_run(2, [(8, :win), (16, :loss), (24, :tie), (32, :win)])
-  rows = [
-    "    8     1000 ns       0.50  0.80   TOO NOISY",
-    "   16     1000 ns       0.50  1.25   TOO NOISY",
-    "   24     1000 ns       0.50  1.25   faster",
-    "   32     1000 ns       0.50  1.25   faster",
-  ]
-  findings = [
-    "Recursion is reliably faster from 24 limbs.",
-    "The timings were too noisy to tell at 8, 16 limbs. Try more time or more rounds.",
-  ]
-  with_tool(() => {
-    write_file("long", saved.encode([long]))
-    write_file("short", saved.encode([short]))
-    expect run_command("merge long short") == paced_report(rows, findings)
-  })
 }
 
 fn with_candidates(scene: fn()) {
