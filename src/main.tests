@@ -22,6 +22,13 @@ pub fn refusal(message: Str) -> CommandResult {
   CommandResult { exit_code: 2, stderr: "karatsuba: {message}\n" }
 }
 
+// Saves each run as a report of its own, and recommends from them all.
+fn recommend_from(all_runs: [Run], options: Str = "") -> CommandResult {
+  for at, timed in all_runs { write_file("run{at}", saved.encode([timed])) }
+  run_command("recommend {List.filled_by(all_runs.size, at => "run{at}").join(" ")} {options}")
+}
+
+// Adds the reports wide, close, long, short, first and second to those of `with_tool`.
 fn with_candidates(scene: fn()) {
   wide = steady_run(
     1,
@@ -187,9 +194,9 @@ test "a threshold that most runs found slower is ruled out, however long the oth
     noise_at_16,
   ]
   with_tool(() => {
-    expect recommend_from(all_runs, " --current 16")
+    expect recommend_from(all_runs, "--current 16")
       == CommandResult { ..recommended(lines, findings), exit_code: 5 }
-    expect recommend_from(all_runs, " --define T").stdout == "#define T 32\n"
+    expect recommend_from(all_runs, "--define T").stdout == "#define T 32\n"
   })
 }
 
@@ -201,7 +208,7 @@ test "half of the runs isn't most, and a repeated run counts once" with scenario
     noise_at_16,
   ]
   with_tool(() => {
-    expect recommend_from([long_win, short_loss, short_loss], "") == recommended(lines, findings)
+    expect recommend_from([long_win, short_loss, short_loss]) == recommended(lines, findings)
   })
 }
 
@@ -285,7 +292,7 @@ fn slow_start() -> Run {
 test "a size that no report has is refused, even beside sizes that one has" with scenarios {
   without_8 = Run { seed: 1, rows: slow_start().rows[1..] }
   with_tool(() => {
-    expect recommend_from([without_8], " --sizes 8,48,64{each(" --define T", "")}")
+    expect recommend_from([without_8], "--sizes 8,48,64 {each("--define T", "")}")
       == refusal("--sizes names 8, which no report has")
   })
 }
@@ -294,7 +301,7 @@ test "a range needs only one measured size" with scenarios {
   lines = "t=8: slower at 8 limbs\nt=48: 1.16 on average, 1.25 at worst"
   findings = ["Use threshold 48.", "To look for a better one, measure with --thresholds 9..64."]
   with_tool(() => {
-    expect recommend_from([slow_start()], " --sizes 1..10,40..100") == recommended(lines, findings)
+    expect recommend_from([slow_start()], "--sizes 1..10,40..100") == recommended(lines, findings)
   })
 }
 
@@ -325,8 +332,8 @@ test "the order doesn't matter for two copies of a run that write zero different
   })
 
   with_tool(() => {
-    expect recommend_from(copies, "") == recommend_from(copies[..1], "")
-    expect recommend_from(copies.reversed(), "") == recommend_from(copies[..1], "")
+    expect recommend_from(copies) == recommend_from(copies[..1])
+    expect recommend_from(copies.reversed()) == recommend_from(copies[..1])
   })
 }
 
@@ -394,7 +401,7 @@ test "merge reads -0.0 as 0, whichever copy of a run comes first" with scenarios
 test "a report with no thresholds gets no advice" with scenarios {
   rows: List<runs.Row> = each([], [row(8, [])])
   with_tool(() => {
-    expect recommend_from([Run { seed: 0, rows }], "")
+    expect recommend_from([Run { seed: 0, rows }])
       == CommandResult { exit_code: 4, stdout: "\nNo threshold can be recommended.\n" }
   })
 }
@@ -446,8 +453,8 @@ test "--define says that a better threshold was ruled out for not being timed" w
   large = steady_run(2, [48], [(128, [625.0])])
   untimed = "karatsuba: t=16: not timed at 128 limbs\n"
   with_tool(() => {
-    expect recommend_from([small], " --define T") == CommandResult { stdout: "#define T 16\n" }
-    expect recommend_from([small, large], " --define T")
+    expect recommend_from([small], "--define T") == CommandResult { stdout: "#define T 16\n" }
+    expect recommend_from([small, large], "--define T")
       == CommandResult { stdout: "#define T 48\n", stderr: untimed }
   })
 }
@@ -520,7 +527,7 @@ fn given_twice(option: Str) -> CommandResult { refusal("{option} was given twice
 
 test "a second --sizes doesn't drop the first" with scenarios {
   with_tool(() => {
-    expect recommend_from([slow_start()], " -s 8 {each("--sizes", "-s")} 48,64 --define T")
+    expect recommend_from([slow_start()], "-s 8 {each("--sizes", "-s")} 48,64 --define T")
       == given_twice("--sizes")
   })
 }
@@ -610,12 +617,6 @@ fn drawn_part(edit rng: random.Rng) -> Part {
   }
 }
 
-// Saves each run as a report of its own, and recommends from them all.
-fn recommend_from(all_runs: [Run], options: Str) -> CommandResult {
-  for at, timed in all_runs { write_file("run{at}", saved.encode([timed])) }
-  run_command("recommend {List.filled_by(all_runs.size, at => "run{at}").join(" ")}{options}")
-}
-
 test "recommend agrees with the plain version" with scenarios {
   var rng = random.new(each(0..30))
   oddities: List<List<F64>> = [[1003.0], [1249.0], [1249.0], [631.0, 1601.0], [0.0]]
@@ -627,9 +628,7 @@ test "recommend agrees with the plain version" with scenarios {
       current: Int? = if rng.below(2) == 0 { drawn_thresholds[rng.below(7)] } else { none }
 
       var options = ""
-      if part_count > 0 {
-        options.add(" -s {wanted.map(part => part.written).join(",")}")
-      }
+      if part_count > 0 { options = "-s {wanted.map(part => part.written).join(",")}" }
 
       if current is some(used) { options.add(" --current {used}") }
       result = recommend_from(all_runs, options)
@@ -658,15 +657,15 @@ test "neither the order of the runs nor their repeats change the advice" (seed: 
   all_runs = drawn_runs(edit rng, oddities) + drawn_runs(edit rng, oddities)
   var mixed = all_runs + all_runs.filter(_ => rng.below(2) == 0)
   rng.shuffle(edit mixed)
-  options = ["", " --current 4", " -s 4..8"][rng.below(3)]
+  options = ["", "--current 4", "-s 4..8"][rng.below(3)]
   with_tool(() => {
     result = recommend_from(all_runs, options)
     expect recommend_from(mixed, options) == result
 
     write_file("together", saved.encode(mixed))
-    expect run_command("recommend together together{options}") == result
+    expect run_command("recommend together together {options}") == result
 
-    header = run_command("recommend together{options} --define T")
+    header = run_command("recommend together {options} --define T")
     expect (header.stdout, header.exit_code)
       == plain_advice.define("T", result.stdout, result.exit_code)
   })
