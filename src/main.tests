@@ -1,7 +1,7 @@
 // These tests run the real main on a simulated machine.
 import random
 import server/scenarios { CommandResult, read_file, run_command, start_command, write_file }
-import ./commands/saving { Saving }
+import ./commands/define { no_advice }
 import ./commands/show { paced_report }
 import ./made_up { Pace, paced_run, repeating, row, steady_run }
 import ./plain_advice { Part }
@@ -23,13 +23,13 @@ pub fn refusal(message: Str) -> CommandResult {
 }
 
 // Saves each run as a report of its own, and recommends from them all.
-fn recommend_from(all_runs: [Run], options: Str = "") -> CommandResult {
+pub fn recommend_from(all_runs: [Run], options: Str = "") -> CommandResult {
   for at, timed in all_runs { write_file("run{at}", saved.encode([timed])) }
   run_command("recommend {List.filled_by(all_runs.size, at => "run{at}").join(" ")} {options}")
 }
 
 // Adds the reports wide, close, long, short, first and second to those of `with_tool`.
-fn with_candidates(scene: fn()) {
+pub fn with_candidates(scene: fn()) {
   wide = steady_run(
     1,
     [8, 16, 32, 64],
@@ -110,9 +110,10 @@ const partial_lines = """
   t=24: 1.08 on average, 1.11 at worst
   """
 
-const noise_at_24 = "The timings were too noisy to tell at 24 limbs. Try more time or more rounds."
+pub const noise_at_24 =
+  "The timings were too noisy to tell at 24 limbs. Try more time or more rounds."
 
-fn recommended(lines: Str, findings: [Str]) -> CommandResult {
+pub fn recommended(lines: Str, findings: [Str]) -> CommandResult {
   CommandResult { stdout: "{lines}\n\n{findings.join("\n")}\n" }
 }
 
@@ -285,7 +286,7 @@ test "recommend refuses sizes that are malformed, or that no report has" with sc
 }
 
 // Threshold 8 is slower at 8 limbs, and the best at 48 and 64.
-fn slow_start() -> Run {
+pub fn slow_start() -> Run {
   steady_run(1, [8, 48], [(8, [1250.0, 1000.0]), (48, [625.0, 800.0]), (64, [625.0, 800.0])])
 }
 
@@ -412,162 +413,6 @@ test "recommend refuses a bad report" with scenarios {
     result = run_command("recommend wide numbers")
     expect result.exit_code == 2 and result.stdout == ""
     expect result.stderr.contains("numbers isn't a saved report")
-  })
-}
-
-const no_advice = "karatsuba: no threshold can be recommended\n"
-const untimed_at_40 = "karatsuba: t=8: not timed at 40 limbs\n"
-
-test "--define prints only the threshold to use, to keep or to change to" with scenarios {
-  (arguments, line) = each(
-    ("wide --define KARATSUBA_THRESHOLD", "#define KARATSUBA_THRESHOLD 16\n"),
-    ("close --current 18 --define MUL_TOOM22", "#define MUL_TOOM22 18\n"),
-    ("wide --current 32 --define _kara_cutoff", "#define _kara_cutoff 16\n"),
-    ("wide --sizes 24..100 --define T", "#define T 8\n"),
-  )
-  with_candidates(() => {
-    expect run_command("recommend {arguments}") == CommandResult { stdout: line }
-  })
-}
-
-test "--define prints nothing if no threshold can be recommended" with scenarios {
-  with_candidates(() => {
-    expect run_command("recommend wide --sizes 8{each("", " --current 8")} --define T")
-      == CommandResult { exit_code: 4, stderr: no_advice }
-  })
-}
-
-test "--define warns of noise on standard error, with or without advice" with scenarios {
-  warning = "karatsuba: {noise_at_24}\n"
-  with_candidates(() => {
-    expect run_command("recommend first second --define T")
-      == CommandResult { stdout: "#define T 16\n", stderr: "{untimed_at_40}{warning}" }
-    expect run_command("recommend long short --define T")
-      == CommandResult { exit_code: 4, stderr: "{warning}{no_advice}" }
-  })
-}
-
-test "--define says that a better threshold was ruled out for not being timed" with scenarios {
-  small =
-    steady_run(1, [16, 48], [(16, [800.0, 1000.0]), (48, [625.0, 800.0]), (64, [625.0, 800.0])])
-  large = steady_run(2, [48], [(128, [625.0])])
-  untimed = "karatsuba: t=16: not timed at 128 limbs\n"
-  with_tool(() => {
-    expect recommend_from([small], "--define T") == CommandResult { stdout: "#define T 16\n" }
-    expect recommend_from([small, large], "--define T")
-      == CommandResult { stdout: "#define T 48\n", stderr: untimed }
-  })
-}
-
-test "--define names an untimed threshold before the warning and a failed write" with scenarios {
-  with_candidates(() => {
-    process = start_command("recommend first second --define T")
-    process.close_output()
-    expect process.wait_for_exit(1m) == 3
-    expect process.stderr()
-      .starts_with("{untimed_at_40}karatsuba: {noise_at_24}\nkaratsuba: the output is incomplete")
-  })
-}
-
-test "--define prints any identifier as it was written" with scenarios {
-  name = each("_", "_9", "azAZ_09", "int", "x".repeat(10_000))
-  with_candidates(() => {
-    expect run_command("recommend wide --define={name}")
-      == CommandResult { stdout: "#define {name} 16\n" }
-  })
-}
-
-test "--define refuses any other name" with scenarios {
-  name = each("2WAY", "MUL THRESHOLD", "", "9", " T", "T\n", "T=1", "F(x)", "$T", "-T", "-h", "Té")
-  with_candidates(() => {
-    result = run_command("recommend wide --define{each(" ", "=")}'{name}'")
-    expect result.exit_code == 2 and result.stdout == ""
-    expect result.stderr.starts_with("karatsuba: --define")
-  })
-}
-
-test "--define leaves the other refusals as they are" with scenarios {
-  arguments = each(
-    "wide --current 20",
-    "first second --current 8",
-    "wide -s 9..15",
-    "wide -s x",
-    "wide x",
-    "wide numbers",
-    "",
-  )
-  with_candidates(() => {
-    result = run_command("recommend {arguments} --define T")
-    expect result.exit_code == 2 and result.stdout == ""
-    expect result == run_command("recommend {arguments}")
-  })
-}
-
-test "the help never goes into a header" with scenarios {
-  arguments = each(
-    "recommend wide --define T --help",
-    "recommend -h wide --define=T",
-    "recommend wide --define 2WAY -h",
-    "--help recommend wide --define T",
-  )
-  with_candidates(() => {
-    expect run_command(arguments) == refusal("--help can't be used with --define")
-  })
-}
-
-test "the help is printed without --define, and lists it" with scenarios {
-  with_tool(() => {
-    result = run_command("recommend --help{each("", " -- --define")}")
-    expect result.exit_code == 0 and result.stderr == ""
-    expect result.stdout.contains("--define NAME")
-  })
-}
-
-fn given_twice(option: Str) -> CommandResult { refusal("{option} was given twice (see --help)") }
-
-test "a second --sizes doesn't drop the first" with scenarios {
-  with_tool(() => {
-    expect recommend_from([slow_start()], "-s 8 {each("--sizes", "-s")} 48,64 --define T")
-      == given_twice("--sizes")
-  })
-}
-
-test "a second --save or --define is refused, and nothing is saved" with scenarios {
-  with_tool(() => {
-    expect run_command("{each(Saving.all).arguments} --save x --save y") == given_twice("--save")
-    expect read_file("x") is none and read_file("y") is none
-
-    result = run_command("recommend a b --define 2x --define T")
-    expect result.exit_code == 2 and result.stdout == ""
-    expect result.stderr.starts_with("karatsuba: --define")
-  })
-}
-
-test "no option may be given twice, in any spelling, even with the same value" with scenarios {
-  (command, option, letter, value) = each(
-    ("measure", "--sizes", some("-s"), "4"),
-    ("measure", "--thresholds", some("-t"), "4"),
-    ("measure", "--time", none, "1ms"),
-    ("measure", "--rounds", none, "6"),
-    ("measure", "--seed", none, "1"),
-    ("measure", "--save", none, "new"),
-    ("merge a b", "--save", none, "new"),
-    ("recommend a b", "--sizes", some("-s"), "16,24"),
-    ("recommend a b", "--current", none, "8"),
-    ("recommend a b", "--define", none, "T"),
-    ("verify numbers", "--thresholds", some("-t"), "4"),
-  )
-
-  var spellings: List<Text> = ["{option} {value}", "{option}={value}"]
-  if letter is some(short) { spellings.append(["{short} {value}", "{short}{value}"]) }
-  with_tool(() => {
-    for first in spellings {
-      for second in spellings {
-        expect run_command("{command} {first} {second}") == given_twice(option)
-      }
-    }
-
-    expect read_file("new") is none
   })
 }
 
