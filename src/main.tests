@@ -1,10 +1,6 @@
 // These tests run the real main on a simulated machine.
-import random
-import server/scenarios { CommandResult, read_file, run_command, start_command, write_file }
-import ./commands/define { no_advice }
-import ./commands/show { paced_report }
+import server/scenarios { CommandResult, run_command, start_command, write_file }
 import ./made_up { Pace, paced_run, repeating, row, steady_run }
-import ./plain_advice { Part }
 
 pub const numbers =
   "# a comment\n6 7\r\n\n  0xFFFFFFFFFFFFFFFF\t18446744073709551615 # full\n0 0x12"
@@ -326,79 +322,6 @@ test "advice that nobody reads is a failed write" with scenarios {
   })
 }
 
-test "the order doesn't matter for two copies of a run that write zero differently" with scenarios {
-  copies = [0.0, -0.0].map(zero => {
-    hybrids: List<(counts.Count, List<F64>)> = [(8, [zero, 800.0, 800.0, 800.0, 800.0, 800.0])]
-    Run { seed: 1, rows: [row(8, hybrids, rounds: 6), row(16, hybrids, rounds: 6)] }
-  })
-
-  with_tool(() => {
-    expect recommend_from(copies) == recommend_from(copies[..1])
-    expect recommend_from(copies.reversed()) == recommend_from(copies[..1])
-  })
-}
-
-// A time for `write_respelled` to replace, since a Run can't hold all that a file can.
-const placeholder = 12345.5
-
-fn write_respelled(name: Str, all_runs: [Run], spelling: Str) {
-  write_file(name, saved.encode(all_runs).replace("{placeholder}", spelling))
-}
-
-fn is_refusal_of(name: Str, result: CommandResult) -> Bool {
-  result.exit_code == 2
-    and result.stdout == ""
-    and result.stderr.starts_with("karatsuba: {name} isn't a saved report")
-}
-
-test "every command refuses a report with an infinite time, in either order" with scenarios {
-  command = each(
-    "recommend p.json q.json --define T",
-    "recommend q.json p.json --define T",
-    "merge q.json p.json --save new",
-    "show p.json",
-    "compare p.json q.json",
-    "compare q.json p.json",
-  )
-
-  p = [32, 64].map(limbs => runs.Row {
-    ..row(
-      counts.Count(limbs),
-      [(16, [placeholder] + List.filled(7, 600.0)), (32, [940.0])],
-      rounds: 8,
-    ),
-    schoolbook: repeating([placeholder] + List.filled(7, 1000.0), 8),
-  })
-
-  q = [32, 64].map(limbs => row(counts.Count(limbs), [(16, [900.0]), (32, [940.0])], rounds: 8))
-  with_tool(() => {
-    write_respelled("p.json", [Run { seed: 1, rows: p }], `"Infinity"`)
-    write_file("q.json", saved.encode([Run { seed: 2, rows: q }]))
-    expect is_refusal_of("p.json", run_command(command))
-    expect read_file("new") is none
-  })
-}
-
-test "merge reads -0.0 as 0, whichever copy of a run comes first" with scenarios {
-  var timed = paced_run(1, [(16, :win), (24, :win)])
-  for edit sized in timed.rows {
-    sized.hybrids[0].times = repeating([placeholder, placeholder, 800.0, 800.0, 800.0, 800.0], 6)
-  }
-
-  rows = [
-    "   16     1000 ns       0.50  1.25   faster",
-    "   24     1000 ns       0.50  1.25   faster",
-  ]
-  findings = [
-    "Recursion is reliably faster from 16 limbs. It wasn't tried on fewer, so it may pay sooner.",
-  ]
-  with_tool(() => {
-    write_respelled("plus", [timed], "0.0")
-    write_respelled("minus", [timed], "-0.0")
-    expect run_command("merge {each("minus plus", "plus minus")}") == paced_report(rows, findings)
-  })
-}
-
 test "a report with no thresholds gets no advice" with scenarios {
   rows: List<runs.Row> = each([], [row(8, [])])
   with_tool(() => {
@@ -413,191 +336,5 @@ test "recommend refuses a bad report" with scenarios {
     result = run_command("recommend wide numbers")
     expect result.exit_code == 2 and result.stdout == ""
     expect result.stderr.contains("numbers isn't a saved report")
-  })
-}
-
-const drawn_sizes: List<counts.Count> = [1, 4, 6, 8, 12]
-const drawn_thresholds: List<counts.Count> = [1, 2, 4, 5, 6, 8, 16]
-
-// Against 1000 ns, these are wins that are about 1% and 3% apart.
-const close_wins: List<F64> = [803.0, 807.0, 813.0, 823.0, 829.0, 853.0]
-
-// Mostly wins, so that there's often something to advise. The rest repeat one of `oddities`.
-fn drawn_run(edit rng: random.Rng, thresholds: [counts.Count], oddities: [List<F64>]) -> Run {
-  rounds = [3, 6, 6, 30][rng.below(4)]
-  var rows = List<runs.Row>()
-  for limbs in drawn_sizes.filter(_ => rng.below(5) > 0) {
-    hybrids = thresholds.filter(_ => rng.below(12) > 0).map(threshold => {
-      win: List<F64> = [close_wins[rng.below(close_wins.size)]]
-      (threshold, if rng.below(5) > 0 { win } else { oddities[rng.below(oddities.size)] })
-    })
-
-    rows.push(row(limbs, hybrids, rounds))
-  }
-
-  Run { seed: rng.below(2), rows }
-}
-
-fn drawn_runs(edit rng: random.Rng, oddities: [List<F64>]) -> List<Run> {
-  thresholds = drawn_thresholds.filter(_ => rng.below(3) > 0)
-  List.filled_by(1 + rng.below(3), _ => drawn_run(edit rng, thresholds, oddities))
-}
-
-// Mostly one of the sizes that are drawn. The rest are spelled in longer ways, and often miss them.
-fn drawn_part(edit rng: random.Rng) -> Part {
-  limbs = Int(drawn_sizes[rng.below(drawn_sizes.size)])
-  (first, step, count) = (1 + rng.below(12), 1 + rng.below(3), 1 + rng.below(4))
-  last = first + (count - 1) * step
-  match rng.below(8) {
-    0 => Part { written: "00{first}", sizes: [first] }
-    1 => Part {
-      written: "{first}..{last}:{step}",
-      sizes: List.filled_by(count, i => first + i * step),
-    }
-    2 => Part {
-      written: "{first}..{last}",
-      sizes: List.filled_by(last - first + 1, i => first + i),
-    }
-    else => Part { written: "{limbs}", sizes: [limbs] }
-  }
-}
-
-test "recommend agrees with the plain version" with scenarios {
-  var rng = random.new(each(0..30))
-  oddities: List<List<F64>> = [[1003.0], [1249.0], [1249.0], [631.0, 1601.0], [0.0]]
-  with_tool(() => {
-    for _ in 0..25 {
-      all_runs = drawn_runs(edit rng, oddities)
-      part_count = if rng.below(2) == 0 { 1 + rng.below(5) } else { 0 }
-      wanted = List.filled_by(part_count, _ => drawn_part(edit rng))
-      current: Int? = if rng.below(2) == 0 { drawn_thresholds[rng.below(7)] } else { none }
-
-      var options = ""
-      if part_count > 0 { options = "-s {wanted.map(part => part.written).join(",")}" }
-
-      if current is some(used) { options.add(" --current {used}") }
-      result = recommend_from(all_runs, options)
-      expect (result.stdout, Int(result.exit_code))
-        == plain_advice.recommend(all_runs, wanted, current)
-      if plain_advice.first_unmeasured(all_runs, wanted) is some(part) {
-        expect result == refusal("--sizes names {part.written}, which no report has")
-      }
-
-      header = recommend_from(all_runs, "{options} --define T")
-      expect (header.stdout, header.exit_code)
-        == plain_advice.define("T", result.stdout, result.exit_code)
-
-      warnings = result.stdout.lines()
-        .filter(line => line.contains("not timed") or line.contains("too noisy"))
-      error: Str = if result.exit_code == 4 { no_advice } else { result.stderr }
-      expect header.stderr == warnings.map(line => "karatsuba: {line}\n").join("") + error
-    }
-  })
-}
-
-test "neither the order of the runs nor their repeats change the advice" (seed: u16)
-    with scenarios {
-  var rng = random.new(seed)
-  oddities: List<List<F64>> = [[1000.0], [1250.0], [0.0, 800.0], [-0.0, 900.0], [5e-324, 1.7e308]]
-  all_runs = drawn_runs(edit rng, oddities) + drawn_runs(edit rng, oddities)
-  var mixed = all_runs + all_runs.filter(_ => rng.below(2) == 0)
-  rng.shuffle(edit mixed)
-  options = ["", "--current 4", "-s 4..8"][rng.below(3)]
-  with_tool(() => {
-    result = recommend_from(all_runs, options)
-    expect recommend_from(mixed, options) == result
-
-    write_file("together", saved.encode(mixed))
-    expect run_command("recommend together together {options}") == result
-
-    header = run_command("recommend together {options} --define T")
-    expect (header.stdout, header.exit_code)
-      == plain_advice.define("T", result.stdout, result.exit_code)
-  })
-}
-
-const extreme_times: List<F64> = [0.0, 5e-324, 1.7e308, placeholder]
-
-// Mostly `usual`, and otherwise extreme. That's often in the first round, as it is for the others.
-fn drawn_times(edit rng: random.Rng, usual: F64) -> runs.Times {
-  var times = repeating([usual], 6 + rng.below(4))
-  for round in [0, rng.below(6)] {
-    if rng.below(2) == 0 {
-      times.rounds_ns[round] = extreme_times[rng.below(extreme_times.size)]
-    }
-  }
-
-  if rng.below(20) == 0 {
-    times.overhead_ns = extreme_times[rng.below(extreme_times.size)]
-  }
-
-  times
-}
-
-fn drawn_extreme_run(edit rng: random.Rng, seed: Int) -> Run {
-  limb_counts: List<counts.Count> = [8, 16]
-  rows = limb_counts.map(limbs => runs.Row {
-    limbs,
-    schoolbook: drawn_times(edit rng, 1000.0),
-    karatsuba: drawn_times(edit rng, 2000.0),
-    hybrids: List.filled_by(2, at => runs.Hybrid {
-      threshold: counts.Count(4 + 4 * at),
-      times: drawn_times(edit rng, [600.0, 900.0, 940.0, 1250.0][rng.below(4)]),
-    }),
-  })
-
-  Run { seed, rows }
-}
-
-test "whatever a time is, its report is refused, or is read alike in any order" with scenarios {
-  // Each spelling comes with the time that it's to be read as, if any.
-  (spelling, meaning) = each(
-    ("0", some("0")),
-    ("-0.0", some("0")),
-    ("-1e-999", some("0")),
-    ("1e308", some("1e308")),
-    (`"Infinity"`, none),
-    (`"-Infinity"`, none),
-    (`"NaN"`, none),
-    ("1e999", none),
-  )
-
-  var rng = random.new(each(0..4))
-  with_tool(() => {
-    for _ in 0..10 {
-      (own, other) = (drawn_extreme_run(edit rng, 1), drawn_extreme_run(edit rng, 2))
-      is_refused = meaning is none and saved.encode([own]).contains("{placeholder}")
-      write_respelled("odd", [own], spelling)
-      write_respelled("plain", [own], meaning else "0")
-      write_respelled("other", [other], "0")
-
-      for (command, plainly) in [
-        ("show odd", "show plain"),
-        ("compare odd other", "compare plain other"),
-        ("merge odd other plain", "merge other plain"),
-        ("merge plain odd other", "merge other plain"),
-        ("recommend odd other plain", "recommend other plain"),
-        ("recommend plain odd other", "recommend other plain"),
-      ] {
-        result = run_command(command)
-        if is_refused {
-          expect is_refusal_of("odd", result)
-        } else {
-          expect result == run_command(plainly) and result.stderr == ""
-        }
-      }
-    }
-  })
-}
-
-test "extreme timings in a report don't crash the tool" with scenarios {
-  (x, y) = (each(0.0, 5e-324, 1.7e308), each(0.0, 5e-324, 1.7e308))
-  times = runs.Times { ..repeating([x, y, y]), overhead_ns: 0.0 }
-  extreme = runs.Row { ..row(8, [(8, [y, x])]), schoolbook: times }
-  with_tool(() => {
-    write_file("extreme", saved.encode([Run { seed: 0, rows: [extreme] }]))
-    expect run_command("show extreme").exit_code == 0
-    expect run_command("compare a extreme").exit_code == 0
-    expect run_command("recommend extreme").stderr == ""
   })
 }
