@@ -3,11 +3,12 @@ import random
 import server/scenarios { run_command, write_file }
 import ../counts { Count }
 import ../made_up { row }
-import ../main { recommend_from, refusal, with_tool }
+import ../main { refusal, with_tool }
 import ../plain_advice { Part }
 import ../runs { Row, Run }
 import ../saved
 import ./define { no_advice }
+import ./recommend { recommend_from }
 
 const drawn_sizes: List<Count> = [1, 4, 6, 8, 12]
 const drawn_thresholds: List<Count> = [1, 2, 4, 5, 6, 8, 16]

@@ -3,9 +3,10 @@ import random
 import server/scenarios { CommandResult, read_file, run_command, write_file }
 import ../counts { Count }
 import ../made_up { paced_run, repeating, row }
-import ../main { recommend_from, with_tool }
+import ../main { with_tool }
 import ../runs { Hybrid, Row, Run, Times }
 import ../saved
+import ./recommend { recommend_from }
 import ./show { paced_report }
 
 // A time for `write_respelled` to replace, since a Run can't hold all that a file can.

@@ -1,6 +1,7 @@
 // The command line itself, across the commands: the help, and repeated options.
 import server/scenarios { CommandResult, read_file, run_command }
-import ../main { recommend_from, refusal, slow_start, with_candidates, with_tool }
+import ../main { refusal, with_tool }
+import ./recommend { recommend_from, slow_start, with_candidates }
 import ./saving { Saving }
 
 test "the help never goes into a header" with scenarios {
