@@ -2,7 +2,7 @@
 import server/scenarios { CommandResult, run_command, start_command }
 import ../made_up { steady_run }
 import ../main { with_tool }
-import ./recommend { noise_at_24, recommend_from, recommended, with_candidates }
+import ./recommend { noise_at_24, recommend_from, with_candidates }
 
 pub const no_advice = "karatsuba: no threshold can be recommended\n"
 const untimed_at_40 = "karatsuba: t=8: not timed at 40 limbs\n"

@@ -1,7 +1,8 @@
 // Runs `merge`, for how runs add up or dispute each other.
-import server/scenarios { read_file, run_command, write_file }
-import ../made_up { paced_run }
+import server/scenarios { CommandResult, read_file, run_command, write_file }
+import ../made_up { paced_run, row }
 import ../main { refusal, run_a, run_b, with_tool }
+import ../runs { Run }
 import ../saved
 import ./show { paced_report }
 
@@ -12,6 +13,37 @@ test "merging adds up the evidence, and counts each run once" with scenarios {
     expect run_command("merge a b --save both").stdout.ends_with("faster from 16 limbs.\n")
     expect run_command("merge both b a --save again") == run_command("show both")
     expect read_file("again") == saved.encode([run_a, run_b])
+  })
+}
+
+test "merge --save replaces its file with just the runs that it loaded" with scenarios {
+  rows = [
+    row(4, [(8, [1000.0])], rounds: 3),
+    row(8, [(8, [1250.0])], rounds: 3),
+    row(16, [(8, [800.0])], rounds: 3),
+    row(24, [(8, [800.0]), (16, [625.0])], rounds: 3),
+  ]
+  (first, second) = (Run { seed: 1, rows }, Run { seed: 2, rows })
+  stdout = """
+    limbs  schoolbook  Karatsuba    t=8   t=16   recursion
+        4     1000 ns       0.50  (1.00)    (-)  not tried
+        8     1000 ns       0.50   0.80     (-)  slower
+       16     1000 ns       0.50   1.25      -   faster
+       24     1000 ns       0.50   1.25   1.60   faster
+
+    Each ratio is how many times as fast as schoolbook a method was. t=N is the hybrid with
+    threshold N, and is in parentheses where the operands are too short for it to recurse.
+
+    Recursion is reliably faster from 16 limbs.
+
+    """
+  with_tool(() => {
+    write_file("first", saved.encode([first]))
+    write_file("second", saved.encode([second]))
+    write_file("all", saved.encode([paced_run(3, [(64, :loss)])]))
+    expect run_command("merge first second --save all") == CommandResult { stdout }
+    expect run_command("show all") == CommandResult { stdout }
+    expect read_file("all") == saved.encode([first, second])
   })
 }
 

@@ -1,6 +1,6 @@
 // Runs `recommend`, for the text that it prints.
 import server/scenarios { CommandResult, run_command, start_command, write_file }
-import ../counts
+import ../counts { Count }
 import ../made_up { Pace, repeating, row, steady_run }
 import ../main { refusal, run_a, with_tool }
 import ../runs { Run }
@@ -97,7 +97,7 @@ const partial_lines = """
 pub const noise_at_24 =
   "The timings were too noisy to tell at 24 limbs. Try more time or more rounds."
 
-pub fn recommended(lines: Str, findings: [Str]) -> CommandResult {
+fn recommended(lines: Str, findings: [Str]) -> CommandResult {
   CommandResult { stdout: "{lines}\n\n{findings.join("\n")}\n" }
 }
 
@@ -117,7 +117,7 @@ test "recommend prefers a larger threshold that's within 1%" with scenarios {
 test "exactly 1% behind the best is within 1%" with scenarios {
   fast = F64(100 * each(2..=9))
   times: List<F64> = [fast, fast + fast / 100.0, fast + fast / 100.0 + 0.001]
-  tied = steady_run(1, [4, 6, 8], List.filled_by(each(2..=5), at => (counts.Count(at + 8), times)))
+  tied = steady_run(1, [4, 6, 8], List.filled_by(each(2..=5), at => (Count(at + 8), times)))
   with_tool(() => {
     write_file("tied", saved.encode([tied]))
     expect run_command("recommend tied").stdout.contains("Use threshold 6.")
@@ -260,6 +260,21 @@ test "half of the runs isn't most, and a repeated run counts once" with scenario
   ]
   with_tool(() => {
     expect recommend_from([long_win, short_loss, short_loss]) == recommended(lines, findings)
+  })
+}
+
+test "a run whose calls were too short for the clock counts among the runs" with scenarios {
+  won = steady_run(1, [16], [(16, [800.0]), (32, [800.0]), (64, [800.0])], rounds: 60)
+  lost = steady_run(2, [16], [(16, [1250.0]), (32, [800.0]), (64, [800.0])])
+  too_short = steady_run(4, [16], [(16, [1.0]), (32, [800.0]), (64, [800.0])])
+  findings = [
+    "Use threshold 16.",
+    "To look for a better one, measure with --thresholds 2..64.",
+    noise_at_16,
+  ]
+  with_tool(() => {
+    expect recommend_from([won, lost, Run { ..lost, seed: 3 }, too_short])
+      == recommended("t=16: 1.25 on average, 1.25 at worst", findings)
   })
 }
 

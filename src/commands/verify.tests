@@ -19,6 +19,18 @@ test "verify prints each product in hexadecimal" with scenarios {
   })
 }
 
+test "verify reads a capital 0X and leading zeros" with scenarios {
+  input = "0XFF 0x00ff\n000340282366920938463463374607431768211456 0x00ff"
+  expected = """
+    0xff * 0xff = 0xfe01
+    0x100000000000000000000000000000000 * 0xff = 0xff00000000000000000000000000000000
+
+    """
+  with_tool(() => {
+    expect run_command("verify - -t 1..3", input: input) == CommandResult { stdout: expected }
+  })
+}
+
 test "verify stops at the first bad line" with scenarios {
   with_tool(() => {
     expect run_command("verify -", input: "2 3\n\n4\n5 6\n")
