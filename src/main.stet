@@ -1,11 +1,9 @@
 // The command line, the files and the exit codes.
 import cli
-import cores
 import io
 import system
 import extra/timing
 import ./advice { Advice }
-import ./batches
 import ./candidates { Candidate }
 import ./compare
 import ./contest
@@ -18,6 +16,7 @@ import ./recommend { MacroName }
 import ./report
 import ./runs { Run }
 import ./saved
+import ./schedule
 import ./summary { SizeSummary }
 import ./verify { Batch }
 
@@ -43,7 +42,8 @@ data Merge {
   save: cli.File?,  // save the merged report
 }
 
-// A message about `current` has to name it, and the parser's own messages leave a bad number out.
+// `current` is text, and not a number, so that a refusal can repeat what the user wrote. The parser
+// would refuse a value such as 16x by itself, with a message that leaves the value out.
 data Recommend {
   sizes: Counts?,      // only these sizes matter, as in 8,16,24 or 8..64:4
   current: Text?,      // the threshold that you use today, to be kept or changed
@@ -136,14 +136,11 @@ fn save(all_runs: [Run], path: Path, inputs: [cli.File]) {
   io.save(path, saved.encode(all_runs))
 }
 
-// Measuring takes a while, so a failed save still prints, and a closed pipe can't prevent the save.
-fn save_and_print(all_runs: [Run], output: Path?, inputs: [cli.File] = []) {
+fn print_report(all_runs: [Run]) {
   proved require runs.are_distinct(all_runs)
-  claim before io.save(_, contents) { saved.decode(contents) == all_runs }
-  claim if succeeds and output is not none { io.save returned _ }
 
   // What's printed is the report of all of these runs.
-  claim if not fails :bad_input(_) { print called }
+  claim print called
   claim before summary.summarize(summarized) { identical(summarized, all_runs) }
   claim before report.text(sizes) {
     last summary.summarize returned found and identical(sizes, found)
@@ -151,11 +148,24 @@ fn save_and_print(all_runs: [Run], output: Path?, inputs: [cli.File] = []) {
 
   claim before print(printed) { last report.text returned made and printed == made }
 
-  text = report.text(summary.summarize(all_runs))
+  print(report.text(summary.summarize(all_runs)))
+}
+
+// Measuring takes a while, so a failed save still prints, and a closed pipe can't prevent the save.
+fn save_and_print(all_runs: [Run], output: Path?, inputs: [cli.File] = []) {
+  proved require runs.are_distinct(all_runs)
+  claim before io.save(_, contents) { saved.decode(contents) == all_runs }
+  claim if succeeds and output is not none { io.save returned _ }
+
+  // It prints the report of these same runs, and nothing else.
+  claim if not fails :bad_input(_) { print called }
+  claim before print_report(reported) { identical(reported, all_runs) }
+  claim never uses print except [print_report]
+
   if output is some(path) {
     save(all_runs, path, inputs) catch io.Error(e) {
       unsaved = "the report wasn't saved: {e}"
-      print(text) catch :write_failed(unprinted) {
+      print_report(all_runs) catch :write_failed(unprinted) {
         fail Failure.write_failed("{unsaved}, and {unprinted}")
       }
 
@@ -163,7 +173,7 @@ fn save_and_print(all_runs: [Run], output: Path?, inputs: [cli.File] = []) {
     }
   }
 
-  print(text)
+  print_report(all_runs)
 }
 
 fn run_measure(options: Measure) {
@@ -309,15 +319,8 @@ fn run_recommend(reports: [cli.File], options: Recommend) -> u8 {
   }
 }
 
-type Input { reader: io.Reader, cutter: batches.Cutter, long_batch: List<u8>? = none }
-
-// Returns none at the end of the input, and at a long batch, which it sets aside.
-fn Input.next_batch(edit self) -> List<u8>? {
-  found = @cutter.next(() => @reader.next()) catch e { fail Failure.bad_input("{e}") }
-  lines = try found
-  if not verify.is_long(lines) { return lines }
-  @long_batch = lines
-  none
+fn read_chunk(edit reader: io.Reader) -> List<u8>? {
+  reader.next() catch e { fail Failure.bad_input("{e}") }
 }
 
 fn print_batch(edit line_number: Int, take batch: Batch) {
@@ -332,31 +335,17 @@ fn print_batch(edit line_number: Int, take batch: Batch) {
   }
 }
 
-// Every core multiplies batches of lines, and their products are printed in order.
 fn run_verify(file: cli.FileOrDash, options: Verify) {
   thresholds = options.thresholds.list()
   reader = io.reader_or_stdin(file.path()) catch e { fail Failure.bad_input("{e}") }
-  var input = Input { reader, cutter: batches.Cutter() }, line_number = 0
-  loop {
-    (line_number, input) = cores.fold_stream(
-      input,
-      Input.next_batch,
-      :in_order,
-      line_number,
-      lines => verify.run_batch(lines, thresholds),
-      print_batch,
-    )
-
-    long_batch = input.long_batch.take() else return
-    print_batch(edit line_number, verify.run_batch(long_batch, thresholds))
-  }
+  schedule.run_batches(reader, read_chunk, thresholds, print_batch)
 }
 
 // Returns the exit code.
 fn run(command: Command) -> u8 {
   match command {
     :measure(options) => run_measure(options)
-    :show(file) => save_and_print(load_runs([file]), none)
+    :show(file) => print_report(load_runs([file]))
     :merge(reports, options) => run_merge(reports, options)
     :recommend(reports, options) => return run_recommend(reports, options)
     :compare(baseline, current) => print(compare.text(load_runs([baseline]), load_runs([current])))
