@@ -4,12 +4,11 @@ import io
 import system
 import extra/timing
 import ./advice { Advice }
-import ./candidates { Candidate }
 import ./compare
 import ./contest
 import ./counts { Counts }
+import ./decision { Decision, Refusal }
 import ./measure
-import ./method { Method }
 import ./natural { Disagreement }
 import ./output { Output }
 import ./recommend { MacroName }
@@ -17,7 +16,7 @@ import ./report
 import ./runs { Run }
 import ./saved
 import ./schedule
-import ./summary { SizeSummary }
+import ./summary
 import ./verify { Batch }
 
 // Finds the limb count at which Karatsuba multiplication starts to beat schoolbook.
@@ -76,7 +75,7 @@ Recommend is cli.Cli {
 Verify is cli.Cli { thresholds as "-t --thresholds COUNTS" }
 
 // The ways that a run can fail. Each one holds the message for the user.
-type Failure = disagreement(Text) | bad_input(Text) | write_failed(Text) | no_advice(Text)
+type Failure = disagreement(Text) | bad_input(Text) | write_failed(Text)
 
 fn describe(disagreement: Disagreement) -> Text {
   sizes = "{disagreement.a_size} and {disagreement.b_size} limbs"
@@ -202,121 +201,59 @@ fn run_merge(reports: [cli.File], options: Merge) {
   save_and_print(load_runs(reports), options.save?.path(), reports)
 }
 
-// The advice could be wrong at a size that matters but wasn't measured.
-fn check_measured(wanted: Counts, sizes: [SizeSummary]) {
-  if wanted.first_uncovered(sizes.map(size => size.limbs)) is some(part) {
-    fail Failure.bad_input("--sizes names {part}, which no report has")
+// Standard output gets the header's line or nothing, so all else goes to standard error.
+fn print_definition(name: MacroName, decided: Decision) {
+  for line in recommend.warnings(decided) { io.print_error("karatsuba: {line}") }
+
+  match decided.chosen.advised() {
+    some(threshold) => print(recommend.definition(name, threshold))
+    none => log_error("no threshold can be recommended")
   }
 }
 
-// Without its timings, there's no telling whether the threshold in use should change.
-fn current_threshold(written: Str, judged: [Candidate]) -> Int {
-  current = judged.first_where(candidate => candidate.threshold == written.to_int())
-    else fail Failure.bad_input("--current {written} isn't one of the thresholds that were timed")
-
-  if current.standing is :not_timed(limbs) {
-    fail Failure.bad_input("--current {written} wasn't timed at {limbs} limbs")
-  }
-
-  current.threshold
+// With --define a change is a success, since the header now has the new threshold.
+table exit_code_for(chosen: Advice, is_header: Bool) -> u8 {
+  :nothing      | _     => 4
+  :change(_, _) | false => 5
+  _             | _     => 0
 }
 
-fn print_definition(name: MacroName, sizes: [SizeSummary], judged: [Candidate], chosen: Advice) {
-  // It prints the one line, unless there's no advice or the write fails.
-  claim (fails :no_advice(_)) == (chosen is :nothing)
-  claim if succeeds {
-    chosen.advised() is some(threshold) and io.printed() == "#define {name} {threshold}\n".bytes
-  }
-
-  for line in recommend.warnings(sizes, judged, chosen) { io.print_error("karatsuba: {line}") }
-
-  threshold = chosen.advised() else fail Failure.no_advice("no threshold can be recommended")
-  print(recommend.definition(name, threshold))
-}
-
-spec fn is_sound(sizes: [SizeSummary], given: Advice) -> Bool {
-  threshold = given.advised() else return true
-  margin = if given is :keep(_) { 1.03 } else { 1.01 }
-  candidates.is_safe(sizes, threshold)
-    and advice.is_within(candidates.judge_all(sizes), threshold, margin)
-}
-
-// Returns the exit code.
+// Returns the exit code. Whether the advice is sound is claimed by `decide`.
 fn run_recommend(reports: [cli.File], options: Recommend) -> u8 {
-  // What's printed advises only a threshold that's safe, and is within 1%, or 3% if it's kept.
+  // It prints only what was decided for the sizes that were asked for.
   claim before print(printed) {
-    if options.define is some(name) {
-      last advice.advise returned given
-        and given.advised() is some(threshold)
-        and printed == "#define {name} {threshold}\n"
-    } else {
-      last recommend.text returned made and printed == made
-    }
-  }
-
-  claim before recommend.text(shown, _, _) {
-    last summary.summarize returned found and identical(shown, found)
-  }
-
-  claim before recommend.text(shown, _, given) {
-    last advice.advise returned made and given == made and is_sound(shown, given)
-  }
-
-  claim before print_definition(_, shown, _, given) {
-    last summary.summarize returned found and identical(shown, found) and is_sound(shown, given)
-  }
-
-  // However long the others were, most runs never found that threshold slower where it splits.
-  claim before print(_) {
-    last summary.summarize(counted) returned found
-      and last advice.advise returned given
-      and if given.advised() is some(threshold) {
-        every size in found {
-          not Method.hybrid(threshold).splits(size.limbs)
-            or not summary.most_runs_lost(counted, size.limbs, :hybrid(threshold))
-        }
+    last decision.decide(_, wanted, _) returned decided
+      and identical(wanted, options.sizes)
+      and if options.define is some(name) {
+        printed == header_for(name, decided.chosen)
+      } else {
+        printed == recommend.text(decided)
       }
   }
 
-  // No part of --sizes is ignored: each names a size at which the thresholds were judged.
-  claim before print(_) {
-    if options.sizes is some(wanted) {
-      last summary.summarize returned found and wanted.are_covered_by(found.map(size => size.limbs))
-    }
-  }
+  claim if fails and not fails :write_failed(_) { print never called and io.printed() == [] }
 
-  claim if fails :bad_input(_) { print never called }
-  claim if fails and not fails :write_failed(_) { io.printed() == [] }
-
-  // With --define, the line is all that's printed, and the exit code is 0 once it is.
+  // With --define, the header is printed once, and the exit code says whether it has its line.
   claim if succeeds and options.define is some(name) {
-    result == 0
-      and last advice.advise returned given
-      and given.advised() is some(threshold)
-      and io.printed() == "#define {name} {threshold}\n".bytes
+    last decision.decide returned decided
+      and io.printed() == header_for(name, decided.chosen).bytes
+      and result == if decided.chosen is :nothing { 4 } else { 0 }
   }
 
-  var all_runs = load_runs(reports)
-  if options.sizes is some(wanted) { all_runs = all_runs.map(run => run.only(wanted)) }
-
-  // Runs that differed only at other sizes are now the same run.
-  sizes = summary.summarize(saved.distinct_runs(all_runs))
-  if options.sizes is some(wanted) { check_measured(wanted, sizes) }
-
-  judged = candidates.judge_all(sizes)
-  current = options.current.map(written => current_threshold(written, judged))
-  chosen = advice.advise(judged, current)
-  if options.define is some(name) {
-    print_definition(name, sizes, judged, chosen)
-    return 0  // Even after a change, since the header now has the new threshold.
+  decided = decision.decide(load_runs(reports), options.sizes, options.current) catch Refusal(e) {
+    fail Failure.bad_input(e.message)
   }
 
-  print(recommend.text(sizes, judged, chosen))
-  match chosen {
-    :use(_) | :keep(_) => 0
-    :nothing => 4
-    :change(_, _) => 5
+  match options.define {
+    some(name) => print_definition(name, decided)
+    none => print(recommend.text(decided))
   }
+
+  exit_code_for(decided.chosen, options.define is not none)
+}
+
+spec fn header_for(name: MacroName, chosen: Advice) -> Text {
+  if chosen.advised() is some(threshold) { "#define {name} {threshold}\n" } else { "" }
 }
 
 fn read_chunk(edit reader: io.Reader) -> List<u8>? {
@@ -355,9 +292,12 @@ fn run(command: Command) -> u8 {
   0
 }
 
-// Prints the message on standard error, with any control characters escaped, and returns the code.
+// Prints the message on standard error, with any control characters escaped.
+fn log_error(message: Str) { Log.line("karatsuba: {system.unquoted_line(message)}") }
+
 fn report_error(exit_code: u8, message: Str) -> u8 {
-  io.report(exit_code, "karatsuba: {system.unquoted_line(message)}")
+  log_error(message)
+  exit_code
 }
 
 // The parser gives no options if it's asked for help, so this looks at the arguments themselves.
@@ -385,7 +325,6 @@ fn main() -> u8 {
       :disagreement(message) => report_error(1, message)
       :bad_input(message) => report_error(2, message)
       :write_failed(message) => report_error(3, message)
-      :no_advice(message) => report_error(4, message)
     }
   }
 }

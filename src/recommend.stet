@@ -1,8 +1,8 @@
 // The text that `recommend` prints.
 import ./advice { Advice }
 import ./candidates { Candidate, Standing }
+import ./decision { Decision }
 import ./report
-import ./summary { SizeSummary }
 
 pub type MacroName = Text
   where is_identifier(it),
@@ -23,17 +23,17 @@ fn is_identifier(name: Str) -> Bool {
 pub fn definition(name: MacroName, threshold: Int) -> Text { "#define {name} {threshold}\n" }
 
 // What the text would have warned of, which the header has no room for.
-pub fn warnings(sizes: [SizeSummary], judged: [Candidate], chosen: Advice) -> List<Text> {
-  var lines = judged.filter(candidate => candidate.standing is :not_timed(_)).map(line_for)
-  noise = report.noise_warning(sizes, chosen.named())
+pub fn warnings(decided: Decision) -> List<Text> {
+  var lines = decided.judged.filter(candidate => candidate.standing is :not_timed(_)).map(line_for)
+  noise = report.noise_warning(decided.sizes, decided.chosen.named())
   if not noise.is_empty() { lines.push(noise.trim_end()) }
   lines
 }
 
-pub fn text(sizes: [SizeSummary], judged: [Candidate], chosen: Advice) -> Text {
-  lines = judged.map(candidate => "{line_for(candidate)}\n")
-  warning = report.noise_warning(sizes, chosen.named())
-  "{lines.join("")}\n{sentence(chosen)}\n{next_step(sizes, judged, chosen)}{warning}"
+pub fn text(decided: Decision) -> Text {
+  lines = decided.judged.map(candidate => "{line_for(candidate)}\n")
+  warning = report.noise_warning(decided.sizes, decided.chosen.named())
+  "{lines.join("")}\n{sentence(decided.chosen)}\n{next_step(decided)}{warning}"
 }
 
 fn sentence(chosen: Advice) -> Text {
@@ -45,10 +45,11 @@ fn sentence(chosen: Advice) -> Text {
   }
 }
 
-fn next_step(sizes: [SizeSummary], judged: [Candidate], chosen: Advice) -> Text {
-  advised = chosen.advised() else return ""
-  listed = judged.map(candidate => candidate.threshold)
-  (first, last) = advice.next_range(listed, advised, sizes[sizes.size - 1].limbs) else return ""
+fn next_step(decided: Decision) -> Text {
+  advised = decided.chosen.advised() else return ""
+  listed = decided.judged.map(candidate => candidate.threshold)
+  largest = decided.sizes[decided.sizes.size - 1].limbs
+  (first, last) = advice.next_range(listed, advised, largest) else return ""
   "To look for a better one, measure with --thresholds {first}..{last}.\n"
 }
 
