@@ -76,8 +76,8 @@ pub spec fn is_safe(sizes: [SizeSummary], threshold: Int) -> Bool {
   never_lost = every size in sizes {
     not hybrid.splits(size.limbs)
       or (size.scores.get(hybrid) is some(score)
-        and score.speedup is not none
-        and score.pooled_outcome() != :slower
+        and score.pooled.speedup is not none
+        and score.pooled.outcome != :slower
         and not score.most_runs_lost)
   }
 
@@ -88,12 +88,12 @@ pub spec fn is_safe(sizes: [SizeSummary], threshold: Int) -> Bool {
 }
 
 fn is_untimed(size: SizeSummary, threshold: Int) -> Bool {
-  karatsuba.recurses(size.limbs, threshold) and size.split_score(threshold)?.speedup is none
+  karatsuba.recurses(size.limbs, threshold) and size.split_score(threshold)?.pooled.speedup is none
 }
 
 fn is_loss(size: SizeSummary, threshold: Int) -> Bool {
   size.split_score(threshold) is some(score)
-    and (score.pooled_outcome() == :slower or score.most_runs_lost)
+    and (score.pooled.outcome == :slower or score.most_runs_lost)
 }
 
 fn verdicts(sizes: [SizeSummary], threshold: Int) -> List<Outcome?> {
@@ -101,7 +101,7 @@ fn verdicts(sizes: [SizeSummary], threshold: Int) -> List<Outcome?> {
 }
 
 fn ratios(sizes: [SizeSummary], threshold: Int) -> List<F64> {
-  sizes.filter_map(size => size.split_score(threshold)?.speedup)
+  sizes.filter_map(size => size.split_score(threshold)?.pooled.speedup)
 }
 
 // The geometric mean over all the sizes. Where it doesn't split, the ratio is 1, whose logarithm

@@ -26,18 +26,16 @@ spec fn Contest.rounds(self) -> [Round] { paired(@schoolbook, @rival) }
 
 pub type Outcome = faster | slower | even | noisy
 
-// `speedup` is how many times as fast the rival was, unless the calls were too short to time.
-// `disputed` is the win or loss that the pooled rounds showed, if the runs' dispute made it noise.
-// `most_runs_lost` is whether over half of the runs, each judged alone, found the rival slower.
-pub data Score {
-  outcome: Outcome,
-  speedup: F64?,
-  disputed: Outcome? = none,
-  most_runs_lost: Bool = false,
-}
+// The result of one contest. `speedup` is how many times as fast the rival was, unless the calls
+// were too short to time.
+pub data Score { outcome: Outcome, speedup: F64? }
 
-// What the rounds showed together, whether or not the runs dispute it.
-pub fn Score.pooled_outcome(self) -> Outcome { @disputed else @outcome }
+// The result of a method's contests in all the runs.
+pub data OverallScore {
+  pooled: Score,         // the score of all the runs' rounds together
+  outcome: Outcome,      // the pooled outcome, or noise if the runs dispute that
+  most_runs_lost: Bool,  // whether over half of the runs, each judged alone, found the rival slower
+}
 
 // A slow method may have been stopped early. The other's later rounds then have no partner.
 pub fn Contest.new(schoolbook: Times, rival: Times) -> Contest {
@@ -77,46 +75,58 @@ pub fn Contest.score(self) -> Score {
 // One method's contest at one size, in each run that has one.
 pub type Contests = List<Contest> where it.size >= 1
 
-// The score of all the runs' rounds together. A long run could outvote many short ones that way, so
-// a win or a loss that the runs dispute is only noise.
-pub fn overall_score(each_run: Contests) -> Score {
+// In the pooled rounds, a long run could outvote many short ones. So each run is also judged alone,
+// and a win or a loss that the runs dispute is only noise.
+pub fn overall_score(each_run: Contests) -> OverallScore {
   spec together = pooled(each_run).score().outcome
-  spec alone = each_run.map(contest => contest.score().outcome)
-  spec won = alone.count(outcome => outcome == :faster)
-  spec lost = alone.count(outcome => outcome == :slower)
+  spec won = runs_with(:faster, each_run)
+  spec lost = runs_with(:slower, each_run)
+  claim result.pooled.outcome == together
   claim (result.outcome == :faster) == (together == :faster and (lost == 0 or won > lost))
   claim (result.outcome == :slower) == (together == :slower and (won == 0 or lost > won))
   claim (result.outcome == :even) == (together == :even)
-  claim result.pooled_outcome() == together
   claim result.most_runs_lost == are_mostly_losses(each_run)
 
-  var score = pooled(each_run).score()
-
-  // This saves judging the same rounds again.
-  if each_run.size == 1 {
-    return Score { ..score, most_runs_lost: score.outcome == :slower }
-  }
-
-  outcomes = each_run.map(contest => contest.score().outcome)
-  wins = outcomes.count(outcome => outcome == :faster)
-  losses = outcomes.count(outcome => outcome == :slower)
-  score.most_runs_lost = 2 * losses > each_run.size
+  score = pooled(each_run).score()
+  (wins, losses) = wins_and_losses(each_run, score)
   is_disputed = match score.outcome {
     :faster => losses >= 1 and losses >= wins
     :slower => wins >= 1 and wins >= losses
     :even | :noisy => false
   }
 
-  if is_disputed { Score { ..score, outcome: :noisy, disputed: score.outcome } } else { score }
+  OverallScore {
+    pooled: score,
+    outcome: if is_disputed { :noisy } else { score.outcome },
+    most_runs_lost: 2 * losses > each_run.size,
+  }
+}
+
+// Judges each run alone. With only one, that's the pooled score, which saves judging it again.
+fn wins_and_losses(each_run: Contests, together: Score) -> (Int, Int) {
+  proved require if each_run.size == 1 { together.outcome == each_run[0].score().outcome }
+  claim result.0 == runs_with(:faster, each_run), result.1 == runs_with(:slower, each_run)
+
+  if each_run.size == 1 {
+    return (Int(together.outcome == :faster), Int(together.outcome == :slower))
+  }
+
+  alone = each_run.map(run => run.score().outcome)
+  (alone.count(outcome => outcome == :faster), alone.count(outcome => outcome == :slower))
+}
+
+// How many of the runs had this outcome, each judged alone.
+pub spec fn runs_with(wanted: Outcome, each_run: [Contest]) -> Int {
+  each_run.map(run => run.score().outcome).count(outcome => outcome == wanted)
 }
 
 pub spec fn are_mostly_losses(each_run: [Contest]) -> Bool {
-  alone = each_run.map(contest => contest.score().outcome)
-  2 * alone.count(outcome => outcome == :slower) > each_run.size
+  2 * runs_with(:slower, each_run) > each_run.size
 }
 
 fn pooled(each_run: Contests) -> Contest {
   claim result.rounds() == each_run.flat_map(contest => contest.rounds())
+  claim if each_run.size == 1 { identical(result, each_run[0]) }
 
   var all = each_run[0]
   for at in 1..each_run.size { all.pool(each_run[at]) }

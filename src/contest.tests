@@ -52,8 +52,8 @@ test "runs that contradict each other are noise" {
 
 test "a disputed loss is noise, but is still known to be a loss" {
   score = overall_score([against_1000_ns([1250.0], 60), against_1000_ns([800.0], 6)])
-  expect score.outcome == :noisy and score.pooled_outcome() == :slower
-  expect overall_score([against_1000_ns([1250.0, 2500.0, 500.0], 6)]).pooled_outcome() == :noisy
+  expect score.outcome == :noisy and score.pooled.outcome == :slower
+  expect overall_score([against_1000_ns([1250.0, 2500.0, 500.0], 6)]).pooled.outcome == :noisy
 }
 
 test "a method is only faster if it won most rounds" (schoolbook: Times, rival: Times) {

@@ -49,7 +49,7 @@ fn hybrid_cell(size: SizeSummary, threshold: Int) -> Text {
 
 fn ratio(size: SizeSummary, method: Method) -> Text {
   score = size.scores.get(method) else return "-"
-  if score.speedup is some(speedup) { speedup.to_fixed(2) } else { "?" }
+  if score.pooled.speedup is some(speedup) { speedup.to_fixed(2) } else { "?" }
 }
 
 fn describe(outcome: Outcome?) -> Str {

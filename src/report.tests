@@ -1,3 +1,4 @@
+import ./contest { OverallScore, Score }
 import ./made_up { row }
 import ./runs { Row, Run }
 
@@ -59,9 +60,10 @@ fn plain_conclusion(verdicts: [Outcome?]) -> Text {
 }
 
 fn size_with(limbs: Count, verdict: Outcome?) -> SizeSummary {
-  var scores = Map<Method, contest.Score>()
+  var scores = Map<Method, OverallScore>()
   if verdict is some(outcome) {
-    scores[:hybrid(2)] = contest.Score { outcome, speedup: none }
+    pooled = Score { outcome, speedup: none }
+    scores[:hybrid(2)] = OverallScore { pooled, outcome, most_runs_lost: false }
   }
 
   SizeSummary { limbs, schoolbook_ns: 1000.0, scores }

@@ -1,11 +1,11 @@
 // Pools the timings of any number of runs, and finds the size at which recursion starts to pay.
-import ./contest { Contest, Contests, Outcome, Score, overall_score }
+import ./contest { Contest, Contests, Outcome, OverallScore, overall_score }
 import ./counts { Count }
 import ./karatsuba
 import ./method { Method }
 import ./runs { Hybrid, Row, Run, Times }
 
-pub data SizeSummary { limbs: Count, schoolbook_ns: F64, scores: Map<Method, Score> }
+pub data SizeSummary { limbs: Count, schoolbook_ns: F64, scores: Map<Method, OverallScore> }
 
 // All the timings of one size.
 type Pool { schoolbook: Times, contests: Map<Method, Contests> }
@@ -19,36 +19,15 @@ pub fn summarize(all_runs: [Run]) -> List<SizeSummary> {
     result.any(size => size.limbs == limbs) == has_size(all_runs, limbs)
   }
 
+  // A method's score comes from its contests at that size, in all the runs.
   claim every size in result {
     pools_of(all_runs).get(size.limbs) is some(pool) and every method: Method {
-      size.scores.get(method).map(score => score.outcome)
-        == pool.contests.get(method).map(each_run => overall_score(each_run).outcome)
+      identical(size.scores.get(method), pool.contests.get(method).map(overall_score))
     }
   }
 
-  // A dispute never hides what the pooled rounds showed.
   claim every size in result {
-    pools_of(all_runs).get(size.limbs) is some(pool) and every method: Method {
-      size.scores.get(method).map(score => score.pooled_outcome())
-        == pool.contests.get(method).map(each_run => overall_score(each_run).pooled_outcome())
-    }
-  }
-
-  // However long some runs were, a method is never faster where some found it slower, unless more
-  // found it faster.
-  claim every size in result {
-    every method, score in size.scores {
-      score.outcome != :faster or runs_support_win(met(all_runs, size.limbs, method))
-    }
-  }
-
-  // Nor does a long run hide that most of them found it slower.
-  claim every size in result {
-    every method: Method {
-      if size.scores.get(method) is some(score) {
-        score.most_runs_lost == most_runs_lost(all_runs, size.limbs, method)
-      }
-    }
+    every method, score in size.scores { is_fair(score, met(all_runs, size.limbs, method)) }
   }
 
   pools_of(all_runs).map((limbs, pool) => pool.summary(limbs)).sorted_by(size => size.limbs)
@@ -144,22 +123,10 @@ fn Pool.add(edit self, method: Method, take contest: Contest) {
 fn Pool.summary(self, limbs: Count) -> SizeSummary {
   claim result.limbs == limbs
   claim every method: Method {
-    result.scores.get(method).map(score => score.outcome)
-      == @contests.get(method).map(each_run => overall_score(each_run).outcome)
+    identical(result.scores.get(method), @contests.get(method).map(overall_score))
   }
 
-  claim every method: Method {
-    result.scores.get(method).map(score => score.pooled_outcome())
-      == @contests.get(method).map(each_run => overall_score(each_run).pooled_outcome())
-  }
-
-  claim every method, score in result.scores {
-    score.outcome != :faster or runs_support_win(@held(method))
-  }
-
-  claim every method, score in result.scores {
-    score.most_runs_lost == contest.are_mostly_losses(@held(method))
-  }
+  claim every method, score in result.scores { is_fair(score, @held(method)) }
 
   scores = Map.of_pairs(@contests.map((method, each_run) => (method, overall_score(each_run))))
   SizeSummary { limbs, schoolbook_ns: @schoolbook.to_case().median(), scores }
@@ -200,11 +167,12 @@ spec fn hybrid_contests(schoolbook: Times, hybrids: [Hybrid], method: Method) ->
   })
 }
 
-// Whether none of these, judged alone, was a loss, or else more were wins.
-spec fn runs_support_win(each_run: [Contest]) -> Bool {
-  alone = each_run.map(contest => contest.score().outcome)
-  not alone.has(:slower)
-    or alone.count(outcome => outcome == :faster) > alone.count(outcome => outcome == :slower)
+// However long some runs were, a method is never faster where some found it slower, unless more
+// found it faster. Nor does a long run hide that most of them found it slower.
+spec fn is_fair(score: OverallScore, each_run: [Contest]) -> Bool {
+  (wins, losses) = (contest.runs_with(:faster, each_run), contest.runs_with(:slower, each_run))
+  (score.outcome != :faster or losses == 0 or wins > losses)
+    and score.most_runs_lost == contest.are_mostly_losses(each_run)
 }
 
 // Whether over half of the runs that timed a method at a size, each judged alone, found it slower.
@@ -241,7 +209,7 @@ pub fn thresholds_of(sizes: [SizeSummary]) -> List<Int> {
 }
 
 // A threshold's score, unless it wasn't timed at this size or doesn't split it.
-pub fn SizeSummary.split_score(self, threshold: Int) -> Score? {
+pub fn SizeSummary.split_score(self, threshold: Int) -> OverallScore? {
   spec hybrid = Method.hybrid(threshold)
   claim identical(result, if hybrid.splits(@limbs) { @scores.get(hybrid) } else { none })
 

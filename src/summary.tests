@@ -1,3 +1,4 @@
+import ./contest { Score }
 import ./made_up { Pace, repeating, row }
 
 fn run_of(rows: [Row]) -> Run { Run { seed: 0, rows } }
@@ -55,6 +56,10 @@ test "runs with different sizes are put in order" {
   expect sizes.map(size => size.limbs) == [4, 8, 16, 32]
 }
 
+fn undisputed(outcome: Outcome, speedup: F64) -> OverallScore {
+  OverallScore { pooled: Score { outcome, speedup }, outcome, most_runs_lost: outcome == :slower }
+}
+
 test "a threshold from a run on a busy machine is compared with that run's schoolbook" {
   busy = Row {
     limbs: 16,
@@ -64,9 +69,9 @@ test "a threshold from a run on a busy machine is compared with that run's schoo
   }
 
   size = summarize([run_of([row(16, [(8, [1250.0])])]), run_of([busy])])[0]
-  expect size.scores[:hybrid(8)] == Score { outcome: :slower, speedup: 0.8, most_runs_lost: true }
-  expect size.scores[:hybrid(16)] == Score { outcome: :faster, speedup: 2.0 }
-  expect size.scores[:karatsuba] == Score { outcome: :slower, speedup: 0.5, most_runs_lost: true }
+  expect size.scores[:hybrid(8)] == undisputed(:slower, 0.8)
+  expect size.scores[:hybrid(16)] == undisputed(:faster, 2.0)
+  expect size.scores[:karatsuba] == undisputed(:slower, 0.5)
 }
 
 test "pooled rounds are too short to tell if they are for any run's clock" {
@@ -100,15 +105,18 @@ fn planned_run(seed: Int, plan: Plan) -> Run {
 }
 
 // The score that README.md describes, from the times that one threshold had in each run.
-fn plain_score(each_run: [Times]) -> Score {
+fn plain_score(each_run: [Times]) -> OverallScore {
   all_rounds = Times { rounds_ns: each_run.flat_map(times => times.rounds_ns), overhead_ns: 1.0 }
   wins = each_run.count(times => score_alone(times).outcome == :faster)
   losses = each_run.count(times => score_alone(times).outcome == :slower)
-  together = Score { ..score_alone(all_rounds), most_runs_lost: losses > each_run.size - losses }
+  together = score_alone(all_rounds)
   is_disputed = (together.outcome == :faster and losses >= 1 and losses >= wins)
     or (together.outcome == :slower and wins >= 1 and wins >= losses)
-  if not is_disputed { return together }
-  Score { ..together, outcome: :noisy, disputed: together.outcome }
+  OverallScore {
+    pooled: together,
+    outcome: if is_disputed { :noisy } else { together.outcome },
+    most_runs_lost: losses > each_run.size - losses,
+  }
 }
 
 fn score_alone(times: Times) -> Score {
