@@ -4,6 +4,7 @@ import ./counts { Count }
 import ./karatsuba
 import ./method { Method }
 import ./summary { SizeSummary }
+import ./crossover
 
 pub type Average = F64 where it > 1.0
 
@@ -43,7 +44,7 @@ pub fn judge(sizes: [SizeSummary], threshold: Int) -> Standing {
   spec is_tried = any size in sizes { Method.hybrid(threshold).splits(size.limbs) }
   spec is_timed = every size in sizes { not is_untimed(size, threshold) }
   spec never_lost = every size in sizes { not is_loss(size, threshold) }
-  spec has_answer = summary.crossover(verdicts(sizes, threshold)) is not none
+  spec has_answer = crossover.find(verdicts(sizes, threshold)) is not none
   claim (result is :not_tried) == not is_tried
   claim (result is :not_timed(_)) == not is_timed
   claim (result is :slower(_)) == (is_timed and not never_lost)
@@ -62,7 +63,7 @@ pub fn judge(sizes: [SizeSummary], threshold: Int) -> Standing {
   }
 
   mean = average(sizes, threshold)
-  if summary.crossover(verdicts(sizes, threshold)) is none or not is_above(mean, 1.0) {
+  if crossover.find(verdicts(sizes, threshold)) is none or not is_above(mean, 1.0) {
     return :not_reliably_faster
   }
 
@@ -84,7 +85,7 @@ pub spec fn is_safe(sizes: [SizeSummary], threshold: Int) -> Bool {
   own_verdicts = sizes.map(size => size.verdict(threshold))
   never_lost
     and average(sizes, threshold) > 1.0
-    and any at in 0..sizes.size { summary.wins_reliably_from(own_verdicts, at) }
+    and any at in 0..sizes.size { crossover.wins_reliably_from(own_verdicts, at) }
 }
 
 fn is_untimed(size: SizeSummary, threshold: Int) -> Bool {

@@ -5,6 +5,7 @@ import ./counts { Count }
 import ./karatsuba
 import ./method { Method }
 import ./summary { SizeSummary }
+import ./crossover
 
 const legend = """
   Each ratio is how many times as fast as schoolbook a method was. t=N is the hybrid with
@@ -66,37 +67,38 @@ fn describe(outcome: Outcome?) -> Str {
 }
 
 pub fn conclusion(sizes: [SizeSummary]) -> Text {
+  spec answer = crossover.find(sizes.map(size => size.recursion()))
+  spec first_win = crossover.first_unbeaten_win(sizes.map(size => size.recursion()))
+
   // It gives an answer just where there is one, and a hybrid that splits was faster at that size.
-  spec verdicts = sizes.map(size => size.recursion())
-  claim result.starts_with(no_answer) == (summary.crossover(verdicts) is none)
-  claim if summary.crossover(verdicts) is some(at) {
+  claim result.starts_with(no_answer) == (answer is none)
+  claim if answer is some(at) {
     sizes[at].has_split(:faster)
       and result.starts_with("Recursion is reliably faster from {sizes[at].limbs} limbs.")
   }
 
   // An answer never rests on one size, or on sizes that were noisy as often as they were faster.
-  claim if summary.crossover(verdicts) is some(at) {
+  claim if answer is some(at) {
     wins = sizes[at..].count(size => size.has_split(:faster))
     unclear = sizes[at..].count(size => size.has_split(:noisy) and not size.has_split(:faster))
     wins >= 2 and wins > unclear
   }
 
   // With no answer, it names the first unbeaten win as possible luck, and otherwise no size at all.
-  claim (result == no_answer) == (summary.first_unbeaten_win(verdicts) is none)
-  claim if summary.crossover(verdicts) is none
-      and summary.first_unbeaten_win(verdicts) is some(at) {
+  claim (result == no_answer) == (first_win is none)
+  claim if answer is none and first_win is some(at) {
     result.starts_with("{no_answer} The win at {sizes[at].limbs} limbs may be luck")
   }
 
-  outcomes = sizes.map(size => size.recursion())
-  at = summary.crossover(outcomes) else {
-    win = sizes[summary.first_unbeaten_win(outcomes) else return no_answer]
+  verdicts = sizes.map(size => size.recursion())
+  at = crossover.find(verdicts) else {
+    win = sizes[crossover.first_unbeaten_win(verdicts) else return no_answer]
     return "{no_answer} The win at {win.limbs} limbs may be luck, so measure again with more sizes."
   }
 
-  proof verdict_counts(sizes[at..], outcomes[at..])
+  proof verdict_counts(sizes[at..], verdicts[at..])
   found = "Recursion is reliably faster from {sizes[at].limbs} limbs."
-  is_lowest_tried = outcomes[..at].all(outcome => outcome is none)
+  is_lowest_tried = verdicts[..at].all(verdict => verdict is none)
   if is_lowest_tried { "{found} It wasn't tried on fewer, so it may pay sooner." } else { found }
 }
 

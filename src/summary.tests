@@ -20,30 +20,6 @@ test "a threshold above the size says nothing about recursion" {
   expect summarize([run_of([row(1, [(1, [500.0])])])])[0].recursion() is none
 }
 
-test crossover {
-  []                                       => none
-  [:faster]                                => none
-  [none, :slower, :even, :faster, :faster] => 3
-  [:faster, :faster]                       => 0
-  [:faster, none, none, :faster]           => 0
-  [:faster, :slower, :faster]              => none
-  [:faster, :even]                         => none
-  [:noisy, :faster, :noisy, :faster]       => 1
-  [:faster, :faster, :noisy, :noisy]       => none
-  [:faster, :faster, :faster, :noisy]      => 0
-  [:slower, :noisy]                        => none
-}
-
-test first_unbeaten_win {
-  []                                       => none
-  [none, :slower, :even, :faster, :faster] => 3
-  [:faster, :faster]                       => 0
-  [:faster, :slower, :faster]              => 2
-  [:faster, :even]                         => none
-  [:noisy, :faster, :noisy, :faster]       => 1
-  [:slower, :noisy]                        => none
-}
-
 test "runs that are too short alone can be clear together" {
   short = run_of([row(16, [(8, [800.0])], rounds: 3)])
   expect summarize([short])[0].recursion() == :noisy
