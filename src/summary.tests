@@ -1,5 +1,6 @@
 import ./contest { Score }
 import ./made_up { Pace, repeating, row }
+import ./runs { Hybrid, Row, Times }
 
 fn run_of(rows: [Row]) -> Run { Run { seed: 0, rows } }
 
