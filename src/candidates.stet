@@ -44,7 +44,7 @@ pub fn judge(sizes: [SizeSummary], threshold: Int) -> Standing {
   spec is_tried = any size in sizes { Method.hybrid(threshold).splits(size.limbs) }
   spec is_timed = every size in sizes { not is_untimed(size, threshold) }
   spec never_lost = every size in sizes { not is_loss(size, threshold) }
-  spec has_answer = crossover.find(verdicts(sizes, threshold)) is not none
+  spec has_answer = crossover.find(outcomes(sizes, threshold)) is not none
   claim (result is :not_tried) == not is_tried
   claim (result is :not_timed(_)) == not is_timed
   claim (result is :slower(_)) == (is_timed and not never_lost)
@@ -63,7 +63,7 @@ pub fn judge(sizes: [SizeSummary], threshold: Int) -> Standing {
   }
 
   mean = average(sizes, threshold)
-  if crossover.find(verdicts(sizes, threshold)) is none or not is_above(mean, 1.0) {
+  if crossover.find(outcomes(sizes, threshold)) is none or not is_above(mean, 1.0) {
     return :not_reliably_faster
   }
 
@@ -82,10 +82,10 @@ pub spec fn is_safe(sizes: [SizeSummary], threshold: Int) -> Bool {
         and not score.most_runs_lost)
   }
 
-  own_verdicts = sizes.map(size => size.verdict(threshold))
+  own_outcomes = sizes.map(size => size.split_outcome(threshold))
   never_lost
     and average(sizes, threshold) > 1.0
-    and any at in 0..sizes.size { crossover.wins_reliably_from(own_verdicts, at) }
+    and any at in 0..sizes.size { crossover.wins_reliably_from(own_outcomes, at) }
 }
 
 fn is_untimed(size: SizeSummary, threshold: Int) -> Bool {
@@ -97,8 +97,8 @@ fn is_loss(size: SizeSummary, threshold: Int) -> Bool {
     and (score.pooled.outcome == :slower or score.most_runs_lost)
 }
 
-fn verdicts(sizes: [SizeSummary], threshold: Int) -> List<Outcome?> {
-  sizes.map(size => size.verdict(threshold))
+fn outcomes(sizes: [SizeSummary], threshold: Int) -> List<Outcome?> {
+  sizes.map(size => size.split_outcome(threshold))
 }
 
 fn ratios(sizes: [SizeSummary], threshold: Int) -> List<F64> {

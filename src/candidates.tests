@@ -42,7 +42,7 @@ test standing_over_runs {
   [:win, none], [[:loss], [:loss]]              => :not_timed(16)
 }
 
-test "where a threshold doesn't split, its ratio counts as 1 and its verdict not at all" {
+test "where a threshold doesn't split, its ratio counts as 1 and its outcome not at all" {
   below: Pace? = each(none, :win, :loss, :noise, :too_short)
   expect standing(24, [below, below, :win, :win]) is :viable(mean, worst)
     and mean.is_near(1.25.sqrt(), 1e-12)

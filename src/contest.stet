@@ -54,7 +54,7 @@ fn Contest.pool(edit self, other: Contest) {
 }
 
 pub fn Contest.score(self) -> Score {
-  // A win or a loss is the timing library's verdict. All else is noise, unless it's shown to be
+  // A win or a loss is the timing library's finding. All else is noise, unless it's shown to be
   // even.
   spec comparison = @rival.to_case().compare(@schoolbook.to_case())
   claim (result.outcome == :faster) == (comparison is :faster(_))

@@ -73,7 +73,7 @@ fn chance_of(wins: Int, rounds: Int) -> F64 {
   2.0 * total / F64(2).powi(rounds)
 }
 
-// The verdict that README.md describes, from each round's speedup, with some wins to spare.
+// The outcome that README.md describes, from each round's speedup, with some wins to spare.
 fn plain_outcome(speedups: [F64], spare: Int) -> Outcome {
   (sorted, rounds) = (speedups.sorted(), speedups.size)
   median = (sorted[(rounds - 1) / 2] + sorted[rounds / 2]) / 2.0
@@ -91,7 +91,7 @@ fn plain_outcome(speedups: [F64], spare: Int) -> Outcome {
   if is_close { :even } else { :noisy }
 }
 
-test "the verdict is the one described, for every mix of two speeds" {
+test "the outcome is the one described, for every mix of two speeds" {
   times = [500.0, 920.0, 970.0, 1000.0, 1030.0, 1080.0, 2000.0]
   (first, second) = (times[each(0..times.size)], times[each(0..times.size)])
   for rounds in List.filled_by(40, i => i + 1) + [100] {

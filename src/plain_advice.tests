@@ -1,10 +1,10 @@
-// A slow, plain `recommend`, from README.md's words. It shares only the verdict on a set of rounds
+// A slow, plain `recommend`, from README.md's words. It shares only the outcome of a set of rounds
 // with the real one.
 import ./contest { Contest, Outcome }
 import ./runs { Run, Times }
 
 // One cell of the table.
-data Cell { limbs: Int, ratio: F64?, is_slower: Bool, verdict: Outcome }
+data Cell { limbs: Int, ratio: F64?, is_slower: Bool, outcome: Outcome }
 
 data Column { threshold: Int, cells: List<Cell>, problem: Text?, average: F64, worst: F64 }
 
@@ -30,16 +30,16 @@ fn cell(all_runs: [Run], limbs: Int, threshold: Int) -> Cell? {
   (wins, losses) = (alone.count(each => each == :faster), alone.count(each => each == :slower))
   is_disputed = (score.outcome == :faster and losses >= max(wins, 1))
     or (score.outcome == :slower and wins >= max(losses, 1))
-  verdict: Outcome = if is_disputed { :noisy } else { score.outcome }
+  outcome: Outcome = if is_disputed { :noisy } else { score.outcome }
   is_slower = score.outcome == :slower or losses > alone.size - losses
-  Cell { limbs, ratio: score.speedup, is_slower, verdict }
+  Cell { limbs, ratio: score.speedup, is_slower, outcome }
 }
 
 fn has_answer(cells: [Cell]) -> Bool {
   List.filled_by(cells.size, at => at).any(at => {
-    wins = cells[at..].count(each => each.verdict == :faster)
-    noisy = cells[at..].count(each => each.verdict == :noisy)
-    cells[at].verdict == :faster and wins + noisy == cells.size - at and wins >= 2 and wins > noisy
+    wins = cells[at..].count(each => each.outcome == :faster)
+    noisy = cells[at..].count(each => each.outcome == :noisy)
+    cells[at].outcome == :faster and wins + noisy == cells.size - at and wins >= 2 and wins > noisy
   })
 }
 
@@ -159,6 +159,6 @@ fn warning(columns: [Column], sizes: [Int], named: [Int]) -> Text {
   "The timings were too noisy to tell at {list} limbs. Try more time or more rounds.\n"
 }
 
-fn Column.had(self, verdict: Outcome, limbs: Int) -> Bool {
-  @cells.any(each => each.limbs == limbs and each.verdict == verdict)
+fn Column.had(self, outcome: Outcome, limbs: Int) -> Bool {
+  @cells.any(each => each.limbs == limbs and each.outcome == outcome)
 }

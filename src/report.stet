@@ -35,7 +35,7 @@ fn grid(sizes: [SizeSummary]) -> Text {
       ratio(size, :karatsuba),
     ]
     row.append(thresholds.map(threshold => hybrid_cell(size, threshold)))
-    row.push(describe(size.recursion()))
+    row.push(describe(size.verdict()))
     rows.push(row)
   }
 
@@ -53,11 +53,11 @@ fn ratio(size: SizeSummary, method: Method) -> Text {
   if score.pooled.speedup is some(speedup) { speedup.to_fixed(2) } else { "?" }
 }
 
-fn describe(outcome: Outcome?) -> Str {
-  claim (result == "faster") == (outcome is some(:faster))
-  claim (result == "TOO NOISY") == (outcome is some(:noisy))
+fn describe(verdict: Outcome?) -> Str {
+  claim (result == "faster") == (verdict is some(:faster))
+  claim (result == "TOO NOISY") == (verdict is some(:noisy))
 
-  match outcome {
+  match verdict {
     some(:faster) => "faster"
     some(:slower) => "slower"
     some(:even) => "even"
@@ -67,8 +67,8 @@ fn describe(outcome: Outcome?) -> Str {
 }
 
 pub fn conclusion(sizes: [SizeSummary]) -> Text {
-  spec answer = crossover.find(sizes.map(size => size.recursion()))
-  spec first_win = crossover.first_unbeaten_win(sizes.map(size => size.recursion()))
+  spec answer = crossover.find(sizes.map(size => size.verdict()))
+  spec first_win = crossover.first_unbeaten_win(sizes.map(size => size.verdict()))
 
   // It gives an answer just where there is one, and a hybrid that splits was faster at that size.
   claim result.starts_with(no_answer) == (answer is none)
@@ -90,7 +90,7 @@ pub fn conclusion(sizes: [SizeSummary]) -> Text {
     result.starts_with("{no_answer} The win at {sizes[at].limbs} limbs may be luck")
   }
 
-  verdicts = sizes.map(size => size.recursion())
+  verdicts = sizes.map(size => size.verdict())
   at = crossover.find(verdicts) else {
     win = sizes[crossover.first_unbeaten_win(verdicts) else return no_answer]
     return "{no_answer} The win at {win.limbs} limbs may be luck, so measure again with more sizes."
@@ -104,7 +104,7 @@ pub fn conclusion(sizes: [SizeSummary]) -> Text {
 
 // Counting the sizes' verdicts is counting what their hybrids did.
 proof fn verdict_counts(sizes: [SizeSummary], verdicts: [Outcome?]) {
-  require verdicts.size == sizes.size, every at, size in sizes { verdicts[at] == size.recursion() }
+  require verdicts.size == sizes.size, every at, size in sizes { verdicts[at] == size.verdict() }
   claim verdicts.count(verdict => verdict is some(:faster))
     == sizes.count(size => size.has_split(:faster))
   claim verdicts.count(verdict => verdict is some(:noisy))
@@ -132,13 +132,13 @@ fn noisy_sizes(sizes: [SizeSummary], named: [Int]) -> List<Count> {
     result.has(limbs) == any size in sizes {
       size.limbs == limbs
         and ((size.has_split(:noisy) and not size.has_split(:faster))
-          or any threshold in named { size.verdict(threshold) is some(:noisy) })
+          or any threshold in named { size.split_outcome(threshold) is some(:noisy) })
     }
   }
 
   sizes.filter_map(size => {
-    is_noisy = size.recursion() is some(:noisy)
-      or named.any(threshold => size.verdict(threshold) is some(:noisy))
+    is_noisy = size.verdict() is some(:noisy)
+      or named.any(threshold => size.split_outcome(threshold) is some(:noisy))
     if is_noisy { size.limbs } else { none }
   })
 }

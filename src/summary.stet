@@ -92,16 +92,16 @@ pub fn SizeSummary.split_score(self, threshold: Int) -> OverallScore? {
   if karatsuba.recurses(@limbs, threshold) { @scores.get(:hybrid(threshold)) } else { none }
 }
 
-pub fn SizeSummary.verdict(self, threshold: Int) -> Outcome? {
+pub fn SizeSummary.split_outcome(self, threshold: Int) -> Outcome? {
   spec hybrid = Method.hybrid(threshold)
   claim result == if hybrid.splits(@limbs) { @scores.get(hybrid)?.outcome } else { none }
 
   @split_score(threshold)?.outcome
 }
 
-// How recursion did at this size, which is none if no threshold was low enough to try it. A hybrid
-// that doesn't split is schoolbook under another name, so a win of its own is luck.
-pub fn SizeSummary.recursion(self) -> Outcome? {
+// The table's last column: how recursion did at this size, or none if no threshold was low enough
+// to try it. A hybrid that doesn't split is schoolbook under another name, so its win is luck.
+pub fn SizeSummary.verdict(self) -> Outcome? {
   claim (result is some(:faster)) == @has_split(:faster)
   claim (result is some(:noisy)) == (@has_split(:noisy) and not @has_split(:faster))
   claim (result is some(:even))

@@ -4,27 +4,27 @@ import ./runs { Hybrid, Row, Times }
 
 fn run_of(rows: [Row]) -> Run { Run { seed: 0, rows } }
 
-fn recursion_at_16(hybrids: [(Count, List<F64>)]) -> Outcome? {
-  summarize([run_of([row(16, hybrids)])])[0].recursion()
+fn verdict_at_16(hybrids: [(Count, List<F64>)]) -> Outcome? {
+  summarize([run_of([row(16, hybrids)])])[0].verdict()
 }
 
 test "recursion is as good as the best threshold that splits" {
-  expect recursion_at_16([(4, [2000.0]), (8, [500.0, 1500.0]), (16, [800.0])]) == :faster
-  expect recursion_at_16([(4, [2000.0]), (8, [500.0, 1500.0]), (16, [1000.0])]) == :noisy
-  expect recursion_at_16([(4, [2000.0]), (16, [1000.0])]) == :even
-  expect recursion_at_16([(4, [2000.0])]) == :slower
+  expect verdict_at_16([(4, [2000.0]), (8, [500.0, 1500.0]), (16, [800.0])]) == :faster
+  expect verdict_at_16([(4, [2000.0]), (8, [500.0, 1500.0]), (16, [1000.0])]) == :noisy
+  expect verdict_at_16([(4, [2000.0]), (16, [1000.0])]) == :even
+  expect verdict_at_16([(4, [2000.0])]) == :slower
 }
 
 test "a threshold above the size says nothing about recursion" {
-  expect recursion_at_16([(16, [2000.0]), (17, [500.0])]) == :slower
-  expect recursion_at_16([(17, [500.0])]) is none
-  expect summarize([run_of([row(1, [(1, [500.0])])])])[0].recursion() is none
+  expect verdict_at_16([(16, [2000.0]), (17, [500.0])]) == :slower
+  expect verdict_at_16([(17, [500.0])]) is none
+  expect summarize([run_of([row(1, [(1, [500.0])])])])[0].verdict() is none
 }
 
 test "runs that are too short alone can be clear together" {
   short = run_of([row(16, [(8, [800.0])], rounds: 3)])
-  expect summarize([short])[0].recursion() == :noisy
-  expect summarize([short, short])[0].recursion() == :faster
+  expect summarize([short])[0].verdict() == :noisy
+  expect summarize([short, short])[0].verdict() == :faster
 }
 
 test "runs with different sizes are put in order" {
@@ -58,7 +58,7 @@ test "pooled rounds are too short to tell if they are for any run's clock" {
   }
 
   both = [run_of([coarse]), run_of([row(16, [(8, [500.0])])])]
-  expect summarize(each(both, both.reversed()))[0].recursion() == :noisy
+  expect summarize(each(both, both.reversed()))[0].verdict() == :noisy
 }
 
 table Length | rounds: Size {
