@@ -4,7 +4,6 @@ import ./candidates { Candidate }
 import ./counts { Counts }
 import ./method { Method }
 import ./runs { Run }
-import ./saved
 import ./summary { SizeSummary }
 
 // The sizes that matter, how each threshold stands at them, and the advice that follows.
@@ -32,7 +31,7 @@ pub fn decide(take all_runs: List<Run>, wanted: Counts?, current: Text?) -> Deci
   if wanted is some(named) { all_runs = all_runs.map(run => run.only(named)) }
 
   // Runs that differed only at other sizes are now the same run.
-  sizes = summary.summarize(saved.distinct_runs(all_runs))
+  sizes = summary.summarize(runs.distinct(all_runs))
   if wanted is some(named) { check_measured(named, sizes) }
 
   judged = candidates.judge_all(sizes)

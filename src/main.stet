@@ -120,7 +120,7 @@ fn load_runs(reports: [cli.File]) -> List<Run> {
     })
   }
 
-  saved.distinct_runs(all_runs)
+  runs.distinct(all_runs)
 }
 
 // `inputs` are the reports that the runs came from.

@@ -20,7 +20,18 @@ pub data Row { limbs: Count, schoolbook: Times, karatsuba: Times, hybrids: List<
 pub data Run { seed: Int, rows: List<Row> }
   where every i in 1..rows.size { rows[i - 1].limbs < rows[i].limbs }, "needs ascending sizes"
 
-// A run that's in a list twice would pass for more evidence.
+// Drops the repeats of a run that's in several reports, which would pass for more evidence.
+pub fn distinct(all_runs: [Run]) -> List<Run> {
+  // No run is lost or made up, and none is counted twice.
+  claim every run in all_runs { result.has(run) }
+  claim every run in result { all_runs.has(run) }
+  claim are_distinct(result)
+
+  var kept = List<Run>()
+  for run in all_runs { kept.push_unique(run) }
+  kept
+}
+
 pub spec fn are_distinct(all_runs: [Run]) -> Bool {
   every later in 0..all_runs.size { not all_runs[..later].has(all_runs[later]) }
 }

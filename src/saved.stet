@@ -30,15 +30,3 @@ pub fn decode(contents: [u8]) -> List<Run> {
   if not all_runs.all(run => run.is_finite()) { fail InfiniteTime {} }
   all_runs.map(run => run.without_negative_zeros())
 }
-
-// Drops the repeats of a run that's in several reports, which would pass for more evidence.
-pub fn distinct_runs(all_runs: [Run]) -> List<Run> {
-  // No run is lost or made up, and none is counted twice.
-  claim every run in all_runs { result.has(run) }
-  claim every run in result { all_runs.has(run) }
-  claim runs.are_distinct(result)
-
-  var kept = List<Run>()
-  for run in all_runs { kept.push_unique(run) }
-  kept
-}

@@ -42,9 +42,3 @@ test "any time or overhead is refused if it's infinite, and read as 0 if it's -0
   expect decode(text.replace("0.5", `"Infinity"`)) fails InfiniteTime {}
   expect encode(decode(text.replace("0.5", "-0.0"))) == text.replace("0.5", "0")
 }
-
-test "runs with the same seed are different runs if their timings differ" {
-  first = Run { seed: 1, rows: [row(8, [(4, [90.0])])] }
-  second = Run { seed: 1, rows: [row(8, [(4, [91.0])])] }
-  expect distinct_runs([first, second, first, second]) == [first, second]
-}
