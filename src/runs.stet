@@ -3,6 +3,8 @@ import extra/timing
 import ./counts { Count, Counts }
 import ./method { Method }
 
+// This allows infinity because it's a saved type, which can't be narrowed without declaring the old
+// reports lost. `ordinary.normalize` refuses infinity as a report is read.
 pub type Nanoseconds = F64 where it >= 0.0, "can't be negative"
 
 // `rounds_ns` is the time of one product in each round. The methods take turns within a round, so
@@ -36,61 +38,11 @@ pub spec fn are_distinct(all_runs: [Run]) -> Bool {
   every later in 0..all_runs.size { not all_runs[..later].has(all_runs[later]) }
 }
 
-// Whether every time and overhead is finite, and none is -0.0.
-pub spec fn Run.has_ordinary_times(self) -> Bool {
-  every row in @rows {
-    row.schoolbook.are_ordinary()
-      and row.karatsuba.are_ordinary()
-      and every hybrid in row.hybrids { hybrid.times.are_ordinary() }
-  }
-}
-
-spec fn Times.are_ordinary(self) -> Bool {
-  is_ordinary(@overhead_ns) and every ns in @rounds_ns { is_ordinary(ns) }
-}
-
-spec fn is_ordinary(ns: F64) -> Bool { ns.is_finite() and not identical(ns, -0.0) }
-
-pub fn Run.is_finite(self) -> Bool {
-  @rows.all(row => {
-    row.schoolbook.is_finite()
-      and row.karatsuba.is_finite()
-      and row.hybrids.all(hybrid => hybrid.times.is_finite())
-  })
-}
-
-fn Times.is_finite(self) -> Bool {
-  @overhead_ns.is_finite() and @rounds_ns.all(ns => ns.is_finite())
-}
-
 // The run as if it had timed no other sizes.
 pub fn Run.only(self, sizes: Counts) -> Run {
   claim result.seed == @seed, identical(result.rows, @rows.filter(row => sizes.has(row.limbs)))
 
   Run { seed: @seed, rows: @rows.filter(row => sizes.has(row.limbs)) }
-}
-
-// A time of -0.0 equals 0.0, but turns its round's ratio negative. Without this, it would matter
-// which of two equal runs was kept.
-pub fn Run.without_negative_zeros(self) -> Run {
-  claim result == self
-  claim if @is_finite() { result.has_ordinary_times() }
-
-  rows = @rows.map(row => Row {
-    limbs: row.limbs,
-    schoolbook: row.schoolbook.unsigned(),
-    karatsuba: row.karatsuba.unsigned(),
-    hybrids: row.hybrids.map(hybrid => Hybrid { ..hybrid, times: hybrid.times.unsigned() }),
-  })
-
-  Run { seed: @seed, rows }
-}
-
-fn Times.unsigned(self) -> Times {
-  claim result == self
-  claim if @is_finite() { result.are_ordinary() }
-
-  Times { rounds_ns: @rounds_ns.map(ns => Nanoseconds(ns.abs())), overhead_ns: @overhead_ns.abs() }
 }
 
 pub fn Times.to_case(self, name: Str = "") -> timing.Case {

@@ -1,32 +1,28 @@
 // A report as it's saved. It keeps every round of every run, so merging loses nothing.
 import json { Json }
+import ./ordinary
 import ./runs { Run }
 
 pub data SavedReport { runs: List<Run> } where runs.size >= 1, "needs a run"
 
 pub SavedReport is Json { is_saved = true }
 
-// Two infinite times have no ratio, so their round can't be put in order among the others.
-pub type InfiniteTime {}
-
-pub InfiniteTime is Shown {
-  fn text(self) -> LogLine { "a time or an overhead is infinite" }
-}
-
 pub fn encode(all_runs: [Run]) -> Text {
-  require all_runs.size >= 1, all_runs.all(run => run.is_finite())
+  require all_runs.size >= 1, all_runs.all(can_be_read_back)
   claim decode(result) == all_runs
 
   "{json.encode(SavedReport { runs: all_runs })}\n"
 }
 
+fn can_be_read_back(run: Run) -> Bool {
+  _ = ordinary.normalize(run) catch _ { return false }
+  true
+}
+
 pub fn decode(contents: [u8]) -> List<Run> {
-  // Any other time could make the order of the reports matter.
   claim if succeeds {
-    every run in result { run.has_ordinary_times() }
+    every run in result { ordinary.is_ordinary(run) }
   }
 
-  all_runs = json.decode<SavedReport>(contents).runs
-  if not all_runs.all(run => run.is_finite()) { fail InfiniteTime {} }
-  all_runs.map(run => run.without_negative_zeros())
+  json.decode<SavedReport>(contents).runs.map(ordinary.normalize)
 }

@@ -39,6 +39,6 @@ test "any time or overhead is refused if it's infinite, and read as 0 if it's -0
 
   if each(true, false) { times.overhead_ns = 0.5 } else { times.rounds_ns[each(0, 19)] = 0.5 }
   text = encode([Run { seed: 1, rows: [row(4, []), timed] }])
-  expect decode(text.replace("0.5", `"Infinity"`)) fails InfiniteTime {}
+  expect decode(text.replace("0.5", `"Infinity"`)) fails ordinary.InfiniteTime {}
   expect encode(decode(text.replace("0.5", "-0.0"))) == text.replace("0.5", "0")
 }
