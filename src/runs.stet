@@ -23,14 +23,14 @@ pub data Run { seed: Int, rows: List<Row> }
   where every i in 1..rows.size { rows[i - 1].limbs < rows[i].limbs }, "needs ascending sizes"
 
 // Drops the repeats of a run that's in several reports, which would pass for more evidence.
-pub fn distinct(all_runs: [Run]) -> List<Run> {
+pub fn distinct(take all_runs: List<Run>) -> List<Run> {
   // No run is lost or made up, and none is counted twice.
-  claim every run in all_runs { result.has(run) }
-  claim every run in result { all_runs.has(run) }
+  claim every run in old all_runs { result.has(run) }
+  claim every run in result { (old all_runs).has(run) }
   claim are_distinct(result)
 
   var kept = List<Run>()
-  for run in all_runs { kept.push_unique(run) }
+  for run in take all_runs { kept.push_unique(run) }
   kept
 }
 
