@@ -6,6 +6,10 @@ import ./report
 import ./runs { Run }
 import ./summary
 
+// The library judges a build's runs by the same test as a contest's rounds, with each run standing
+// for one round. So it needs as many runs as a contest needs rounds.
+const min_runs = contest.min_rounds
+
 // For the name of each method at each size, its times in every run that has them.
 type Cases = Map<Text, List<timing.Case>>
 
@@ -24,8 +28,8 @@ pub fn text(baseline: [Run], current: [Run]) -> Text {
     output.add("Where one build has more runs, consecutive ones count as one, by their median.\n")
   }
 
-  if run_counts.any(((own, other)) => min(own, other) < contest.min_rounds) {
-    output.add("No change can be clear with fewer than {contest.min_rounds} runs of each build.\n")
+  if run_counts.any(((own, other)) => min(own, other) < min_runs) {
+    output.add("No change can be clear with fewer than {min_runs} runs of each build.\n")
   }
 
   output
@@ -36,7 +40,8 @@ fn headline(build: Str, all_runs: [Run]) -> Text {
 
   sizes = summary.summarize(all_runs)
   run_count = all_runs.size.with_noun("run", "runs")
-  "{build}, {run_count}: {report.conclusion(sizes)}\n{report.noise_warning(sizes)}"
+  warning = report.as_line(report.noise_warning(sizes))
+  "{build}, {run_count}: {report.conclusion(sizes)}\n{warning}"
 }
 
 fn cases_of(all_runs: [Run]) -> Cases {

@@ -25,15 +25,18 @@ pub fn definition(name: MacroName, threshold: Int) -> Text { "#define {name} {th
 // What the text would have warned of, which the header has no room for.
 pub fn warnings(decided: Decision) -> List<Text> {
   var lines = decided.judged.filter(candidate => candidate.standing is :not_timed(_)).map(line_for)
-  noise = report.noise_warning(decided.sizes, decided.chosen.named())
-  if not noise.is_empty() { lines.push(noise.trim_end()) }
+  if noise_warning(decided) is some(warning) { lines.push(warning) }
   lines
 }
 
 pub fn text(decided: Decision) -> Text {
   lines = decided.judged.map(candidate => "{line_for(candidate)}\n")
-  warning = report.noise_warning(decided.sizes, decided.chosen.named())
+  warning = report.as_line(noise_warning(decided))
   "{lines.join("")}\n{sentence(decided.chosen)}\n{next_step(decided)}{warning}"
+}
+
+fn noise_warning(decided: Decision) -> Text? {
+  report.noise_warning(decided.sizes, decided.chosen.named())
 }
 
 fn sentence(chosen: Advice) -> Text {

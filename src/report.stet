@@ -15,9 +15,9 @@ const legend = """
 const no_answer = "No size was found from which recursion is reliably faster."
 
 pub fn text(sizes: [SizeSummary]) -> Text {
-  claim result.ends_with("{conclusion(sizes)}\n{noise_warning(sizes)}")
+  claim result.ends_with("{conclusion(sizes)}\n{as_line(noise_warning(sizes))}")
 
-  "{grid(sizes)}\n{legend}\n\n{conclusion(sizes)}\n{noise_warning(sizes)}"
+  "{grid(sizes)}\n{legend}\n\n{conclusion(sizes)}\n{as_line(noise_warning(sizes))}"
 }
 
 fn grid(sizes: [SizeSummary]) -> Text {
@@ -114,17 +114,25 @@ proof fn verdict_counts(sizes: [SizeSummary], verdicts: [Outcome?]) {
 }
 
 // Noise in one of the `named` thresholds counts even at a size where another was faster.
-pub fn noise_warning(sizes: [SizeSummary], named: [Int] = []) -> Text {
+pub fn noise_warning(sizes: [SizeSummary], named: [Int] = []) -> Text? {
   // It lists the sizes that were too noisy to tell, if there are any.
-  claim result.is_empty() == noisy_sizes(sizes, named).is_empty()
-  claim result.is_empty()
-    or result.starts_with(
+  claim (result is none) == noisy_sizes(sizes, named).is_empty()
+  claim if result is some(warning) {
+    warning.starts_with(
       "The timings were too noisy to tell at {listed(noisy_sizes(sizes, named))} limbs."
     )
+  }
 
   noisy = noisy_sizes(sizes, named)
-  if noisy.is_empty() { return "" }
-  "The timings were too noisy to tell at {listed(noisy)} limbs. Try more time or more rounds.\n"
+  if noisy.is_empty() { return none }
+  "The timings were too noisy to tell at {listed(noisy)} limbs. Try more time or more rounds."
+}
+
+pub fn as_line(sentence: Text?) -> Text {
+  claim result == if sentence is some(words) { words + "\n" } else { "" }
+
+  words = sentence else return ""
+  "{words}\n"
 }
 
 fn noisy_sizes(sizes: [SizeSummary], named: [Int]) -> List<Count> {
