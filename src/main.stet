@@ -225,9 +225,9 @@ fn run_recommend(reports: [cli.File], options: Recommend) -> u8 {
     last decision.decide(_, wanted, _) returned decided
       and identical(wanted, options.sizes)
       and if options.define is some(name) {
-        printed == header_for(name, decided.chosen)
+        decided.chosen is not :nothing and printed == header_for(name, decided.chosen)
       } else {
-        printed == recommend.text(decided)
+        last recommend.text(shown) returned made and identical(shown, decided) and printed == made
       }
   }
 
