@@ -31,7 +31,16 @@ pub fn decide(take all_runs: List<Run>, wanted: Counts?, current: Text?) -> Deci
   if wanted is some(named) { all_runs = all_runs.map(run => run.only(named)) }
 
   // Runs that differed only at other sizes are now the same run.
-  sizes = summary.summarize(runs.distinct(all_runs))
+  distinct = runs.distinct(all_runs)
+  sizes = summary.summarize(distinct)
+
+  // This links the rule about most runs to the scores that `judge` goes by, and shortens the proof.
+  prove every size in sizes {
+    every method, score in size.scores {
+      score.most_runs_lost == summary.most_runs_lost(distinct, size.limbs, method)
+    }
+  }
+
   if wanted is some(named) { check_measured(named, sizes) }
 
   judged = candidates.judge_all(sizes)
